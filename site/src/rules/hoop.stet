@@ -1,0 +1,10 @@
+// The hoop, which lies level in the water. Places are in meters: x is measured from the middle of
+// the pool, and y down from the surface.
+import shading { Vec2 }
+
+pub data Hoop { at: Vec2, radius: F32 }
+
+// Whether a short move goes down through the hoop. Air that floats up through it doesn't count.
+pub fn Hoop.is_crossed(self, from: Vec2, to: Vec2) -> Bool {
+  from.y < @at.y <= to.y and (to.x - @at.x).abs() < @radius
+}
