@@ -1,0 +1,174 @@
+// All of the air in the pool, and the score. Other modules decide when bubbles meet, break or
+// surface, but can change a Pool only through these methods, so its rules hold whatever they do.
+import shading { Vec2 }
+import ./air { Air }
+import ./bubble { Bubble }
+import ./hoop { Hoop }
+import ./ring { Flick, Ring, Side }
+
+pub data Tally { blown: Int = 0, surfaced: Air = Air {}, score: Int = 0 }
+
+// Names one whirl, by its ring's position in the pool's list.
+pub data WhirlId { ring: Size, side: Side }
+
+pub type Pool {
+  pub readonly bubbles: List<Bubble> = [],
+  pub readonly rings: List<Ring> = [],
+  pub readonly tally: Tally = Tally {},
+  pub readonly flicks: Int = 0,
+}
+  // Every unit that was ever blown is in a bubble, is in a ring, or has surfaced.
+  claim @tally.blown == all_silver(@bubbles, @rings, @tally) + all_gold(@bubbles, @rings, @tally)
+  // There's one point for each gold unit, so no unit has scored twice.
+  claim @tally.score == all_gold(@bubbles, @rings, @tally)
+
+spec fn all_silver(bubbles: [Bubble], rings: [Ring], tally: Tally) -> Int {
+  bubbles.sum(bubble => bubble.air.silver)
+    + rings.sum(ring => ring.whirls[0].cargo.silver + ring.whirls[1].cargo.silver)
+    + tally.surfaced.silver
+}
+
+spec fn all_gold(bubbles: [Bubble], rings: [Ring], tally: Tally) -> Int {
+  bubbles.sum(bubble => bubble.air.gold)
+    + rings.sum(ring => ring.whirls[0].cargo.gold + ring.whirls[1].cargo.gold)
+    + tally.surfaced.gold
+}
+
+pub fn Pool.new() -> Pool { Pool {} }
+
+pub fn Pool.loose_units(self) -> Int { @bubbles.sum(bubble => bubble.air.units()) }
+
+pub fn Pool.held_units(self) -> Int { @rings.sum(ring => ring.units()) }
+
+// However often the same air goes through the hoop, it can't earn more points than it has units.
+pub proof fn score_never_passes_the_air_blown(pool: Pool) {
+  claim pool.tally.score <= pool.tally.blown
+}
+
+// ## Bubbles
+
+// This is the only way that air comes into the pool.
+pub fn Pool.blow(edit self, units: Size, at: Vec2) {
+  claim @tally == Tally { ..old @tally, blown: @tally.blown }
+  claim @tally.blown == old @tally.blown + units
+
+  if units == 0 { return }
+  @bubbles.push(Bubble { air: Air { silver: units }, at })
+  @tally.blown += units
+}
+
+// Returns the points that the move earns.
+pub fn Pool.move_bubble(edit self, index: Size, velocity: Vec2, seconds: F32, hoop: Hoop) -> Size {
+  spec before = old @bubbles[index]
+  claim result
+    == (if hoop.is_crossed(before.at, @bubbles[index].at) { before.air.silver } else { 0 })
+  claim @tally.score == old @tally.score + result
+  claim @tally == Tally { ..old @tally, score: @tally.score }
+
+  edit bubble = @bubbles[index]
+  to = bubble.at + velocity * seconds
+  points = if hoop.is_crossed(bubble.at, to) { bubble.air.score() } else { 0 }
+  (bubble.at, bubble.velocity) = (to, velocity)
+  bubble.age += seconds
+  @tally.score += points
+  points
+}
+
+// The later bubble joins the earlier one, and the last in the list takes its position.
+pub fn Pool.merge(edit self, earlier: Size, later: Size) {
+  require earlier < later < @bubbles.size
+  claim @tally == old @tally
+  claim @bubbles[earlier].air.units()
+    == old (@bubbles[earlier].air.units() + @bubbles[later].air.units())
+
+  joining = @bubbles.swap_remove(later)
+  edit bubble = @bubbles[earlier]
+  bubble.air.add(joining.air)
+  share = F32(joining.air.units()) / F32(bubble.air.units())
+  bubble.at = bubble.at.mix(joining.at, share)
+  bubble.velocity = bubble.velocity.mix(joining.velocity, share)
+}
+
+// Breaks a bubble into halves, and moves them by `apart` in opposite directions.
+pub fn Pool.split(edit self, index: Size, apart: Vec2) {
+  claim @tally == old @tally
+
+  whole = @bubbles[index]
+  if whole.air.units() < 2 { return }
+  var rest = whole.air
+  half = rest.split_off(whole.air.units() / 2)
+  @bubbles[index] = Bubble { air: rest, at: whole.at - apart, velocity: whole.velocity }
+  @bubbles.push(Bubble { air: half, at: whole.at + apart, velocity: whole.velocity })
+}
+
+// This is the only way that air leaves the pool. The last bubble in the list takes its position.
+pub fn Pool.surface(edit self, index: Size) {
+  claim @tally == Tally { ..old @tally, surfaced: @tally.surfaced }
+  claim @tally.surfaced.units() == old (@tally.surfaced.units() + @bubbles[index].air.units())
+
+  @tally.surfaced.add(@bubbles.swap_remove(index).air)
+}
+
+// ## Rings
+
+pub fn Pool.flick(edit self, flick: Flick) {
+  claim @tally == old @tally
+
+  @rings.push(Ring(flick, @flicks))
+  @flicks += 1
+}
+
+// Returns the points that the move earns.
+pub fn Pool.move_whirl(edit self, id: WhirlId, to: Vec2, hoop: Hoop) -> Size {
+  spec before = old @rings[id.ring].whirls[id.side]
+  claim result == (if hoop.is_crossed(before.at, to) { before.cargo.silver } else { 0 })
+  claim @tally.score == old @tally.score + result
+  claim @tally == Tally { ..old @tally, score: @tally.score }
+
+  edit whirl = @rings[id.ring].whirls[id.side]
+  points = if hoop.is_crossed(whirl.at, to) { whirl.score() } else { 0 }
+  whirl.at = to
+  @tally.score += points
+  points
+}
+
+// Gives a whirl as much of a bubble as it can hold. If that's all of it, the last bubble in the
+// list takes its position.
+pub fn Pool.feed(edit self, id: WhirlId, index: Size) {
+  claim @tally == old @tally
+
+  @rings[id.ring].whirls[id.side].gather(edit @bubbles[index].air)
+  if @bubbles[index].air.is_empty() { _ = @bubbles.swap_remove(index) }
+}
+
+// Turns a whirl's cargo into a loose bubble.
+pub fn Pool.release(edit self, id: WhirlId) {
+  claim @tally == old @tally
+
+  edit whirl = @rings[id.ring].whirls[id.side]
+  air = whirl.let_go()
+  if not air.is_empty() { @bubbles.push(Bubble { air, at: whirl.at }) }
+}
+
+// Weakens a whirl. Any air that it can no longer hold pinches off the top of its cargo.
+pub fn Pool.fade(edit self, id: WhirlId, loss: Size) {
+  claim @tally == old @tally
+
+  edit whirl = @rings[id.ring].whirls[id.side]
+  air = whirl.fade(loss)
+  at = whirl.at - shading.vec2(0, bubble.radius_of(whirl.cargo))
+  if not air.is_empty() { @bubbles.push(Bubble { air, at }) }
+}
+
+// A ring that has no pull left can't be holding any air, so none goes with it.
+pub fn Pool.drop_spent_rings(edit self) {
+  claim @tally == old @tally
+
+  @rings.retain(ring => ring.pull() > 0)
+}
+
+pub fn Pool.age_ring(edit self, index: Size, seconds: F32) {
+  claim @tally == old @tally
+
+  @rings[index].age += seconds
+}

@@ -1,0 +1,63 @@
+import shading { vec2 }
+
+const deep_hoop = Hoop { at: vec2(0, 7), radius: 1.5 }
+const down = vec2(0, 1)
+const first_whirl = WhirlId { ring: 0, side: 0 }
+
+fn sizes(pool: Pool) -> List<Int> { pool.bubbles.map(loose => loose.air.units()) }
+
+test "bubbles merge nearer to the larger one, and an odd one splits without loss" {
+  var pool = Pool()
+  pool.blow(6, vec2(0, 2))
+  pool.blow(3, vec2(3, 2))
+  pool.merge(0, 1)
+  expect sizes(pool) == [9] and pool.bubbles[0].at.x.is_near(1, 0.001)
+
+  pool.split(0, vec2(0.1, 0))
+  expect sizes(pool) == [5, 4]
+
+  pool.surface(0)
+  expect sizes(pool) == [4]
+  expect pool.tally == Tally { blown: 9, surfaced: Air { silver: 5 } }
+}
+
+test "there are no empty bubbles" {
+  var pool = Pool()
+  pool.blow(0, vec2(0, 2))
+  pool.blow(1, vec2(0, 2))
+  pool.split(0, vec2(0.1, 0))
+  expect sizes(pool) == [1]
+}
+
+test "a bubble that bobs through the hoop scores only the first time" {
+  var pool = Pool()
+  pool.blow(6, vec2(0, 6.5))
+  expect pool.move_bubble(0, down, 1, deep_hoop) == 6
+  expect pool.move_bubble(0, -down, 1, deep_hoop) == 0
+  expect pool.move_bubble(0, down, 1, deep_hoop) == 0
+  expect pool.tally.score == 6
+}
+
+test "a cargo scores as its whirl goes through the hoop, and is still gold when it escapes" {
+  var pool = Pool()
+  pool.blow(6, vec2(0, 6))
+  pool.flick(Flick { at: vec2(0, 6), heading: down })
+  pool.feed(first_whirl, 0)
+  expect (pool.loose_units(), pool.held_units()) == (0, 6)
+  expect pool.move_whirl(first_whirl, vec2(-0.7, 7.2), deep_hoop) == 6
+
+  pool.fade(first_whirl, 9999)
+  expect pool.bubbles.map(loose => loose.air) == [Air { gold: 6 }]
+}
+
+test "a ring goes once both of its whirls are spent" {
+  var pool = Pool()
+  pool.flick(Flick { at: vec2(0, 3), heading: down })
+  for side in 0..=1 {
+    expect pool.rings.size == 1
+    pool.fade(WhirlId { ring: 0, side }, 9999)
+    pool.drop_spent_rings()
+  }
+
+  expect pool.rings.is_empty()
+}
