@@ -1,0 +1,8 @@
+// The pool's measurements. Depths are in meters below the surface.
+pub const floor_depth: F32 = 9
+
+// Air is only blown in the shallows, so it takes rings to get it any deeper.
+pub const shallows: F32 = 2.5
+
+// The world moves in steps of this length.
+pub const step_seconds: F32 = 1.0 / 60

@@ -1,0 +1,57 @@
+// How rings travel and fade. Each whirl is carried by the flow of all the others, which is what
+// drives a ring forward, and lets one leapfrog through another.
+import shading { Vec2, vec2 }
+import ./basin { floor_depth, step_seconds }
+import ./event { Event }
+import ./flow { Eddy, core_radius }
+import ./hoop { Hoop }
+import ./pool { Pool, WhirlId }
+import ./ring { Ring, Side, span, turn }
+import ./whirl { Whirl, meters_a_second }
+
+// With more rings than this, the oldest fade in a moment, which limits the work in each frame.
+const most_rings = 8
+
+// Each unit of cargo lifts its ring by this many meters a second.
+const lift_per_unit: F32 = 0.003
+
+pub fn step(edit pool: Pool, hoop: Hoop, edit events: List<Event>) {
+  eddies = flow.eddies_of(pool.rings)
+  for index, ring in copy pool.rings {
+    is_crowded_out = index < pool.rings.size - most_rings
+    for side, whirl in ring.whirls {
+      id = WhirlId { ring: index, side }
+      to = within_water(whirl.at + velocity_of(ring, side, eddies) * step_seconds)
+      points = pool.move_whirl(id, to, hoop)
+      if points > 0 { events.push(:scored(to, points)) }
+      pool.fade(id, pull_lost(whirl, is_crowded_out))
+    }
+
+    pool.age_ring(index, step_seconds)
+  }
+
+  pool.drop_spent_rings()
+}
+
+fn velocity_of(ring: Ring, side: Side, eddies: [Eddy]) -> Vec2 {
+  whirl = ring.whirls[side]
+
+  // The floor acts as a mirror, so a ring spreads out as it comes down on the sand.
+  reflection = Eddy {
+    at: vec2(whirl.at.x, 2 * floor_depth - whirl.at.y),
+    swirl: -turn(side) * meters_a_second(whirl.pull),
+  }
+
+  // The two whirls are joined outside the slice, so a ring springs back when it's stretched.
+  outward = whirl.at - ring.center()
+  spring = (outward.normalize_or_zero() * (span / 2) - outward) * 3
+  lift = vec2(0, -lift_per_unit * F32(ring.units()))
+  flow.velocity_at(eddies, whirl.at) + reflection.velocity_at(whirl.at) + spring + lift
+}
+
+fn within_water(at: Vec2) -> Vec2 { vec2(at.x, at.y.clamp(0, floor_depth - core_radius)) }
+
+// A whirl loses half of its pull in about two seconds, unless it breaks on the surface.
+fn pull_lost(whirl: Whirl, is_crowded_out: Bool) -> Size {
+  if is_crowded_out or whirl.at.y < core_radius { 100 } else { 1 + whirl.pull / 200 }
+}

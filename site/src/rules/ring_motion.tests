@@ -1,0 +1,48 @@
+import ./ring { Flick }
+
+const far_hoop = Hoop { at: vec2(50, 7), radius: 1 }
+
+fn run(edit pool: Pool, steps: Int) {
+  var events = List<Event>()
+  for _ in 0..steps { step(edit pool, far_hoop, edit events) }
+}
+
+test "a ring travels the way that it was flicked, slows down, and fades away" {
+  var pool = Pool()
+  pool.flick(Flick { at: vec2(0, 4), heading: vec2(1, 0) })
+  run(edit pool, 60)
+  first = pool.rings[0].center()
+  expect first.x > 1 and first.y.is_near(4, 0.05)
+
+  run(edit pool, 60)
+  expect 0.5 < pool.rings[0].center().x - first.x < first.x
+  run(edit pool, 900)
+  expect pool.rings.is_empty()
+}
+
+test "a fresh ring leapfrogs through a tired one" {
+  var pool = Pool()
+  pool.flick(Flick { at: vec2(0, 4), heading: vec2(1, 0), pull: 1500 })
+  pool.flick(Flick { at: vec2(-1.2, 4), heading: vec2(1, 0) })
+  run(edit pool, 90)
+  expect pool.rings[1].center().x > pool.rings[0].center().x
+}
+
+test "a ring breaks on the surface, and spreads on the floor" {
+  var pool = Pool()
+  pool.flick(Flick { at: vec2(-5, 1), heading: vec2(0, -1) })
+  pool.flick(Flick { at: vec2(5, 7.5), heading: vec2(0, 1) })
+  run(edit pool, 90)
+  expect pool.rings.map(left => left.number) == [1]
+  expect pool.rings[0].center().y < floor_depth and pool.rings[0].arm().length() > 0.9
+}
+
+test "when there are too many rings, the oldest go" {
+  var pool = Pool()
+  for k in 0..11 {
+    pool.flick(Flick { at: vec2(F32(k) * 4, 4), heading: vec2(0, 1) })
+  }
+
+  run(edit pool, 40)
+  expect pool.rings.map(left => left.number) == [3, 4, 5, 6, 7, 8, 9, 10]
+}
