@@ -5,6 +5,7 @@ import ./air { Air }
 import ./bubble { Bubble }
 import ./hoop { Hoop }
 import ./ring { Flick, Ring, Side }
+import ./whirl { Whirl }
 
 pub data Tally { blown: Int = 0, surfaced: Air = Air {}, score: Int = 0 }
 
@@ -35,6 +36,8 @@ spec fn all_gold(bubbles: [Bubble], rings: [Ring], tally: Tally) -> Int {
 }
 
 pub fn Pool.new() -> Pool { Pool {} }
+
+pub fn Pool.whirl(self, id: WhirlId) -> Whirl { @rings[id.ring].whirls[id.side] }
 
 pub fn Pool.loose_units(self) -> Int { @bubbles.sum(bubble => bubble.air.units()) }
 

@@ -1,0 +1,67 @@
+// How whirls draw bubbles in, and take cargo from each other.
+import shading { Vec2 }
+import ./bubble { Bubble, radius_of }
+import ./event { Event }
+import ./pool { Pool, WhirlId }
+import ./whirl { Whirl, meters_a_second }
+
+// A whirl draws in bubbles from this many meters away.
+const reach: F32 = 1.25
+
+// To take another whirl's cargo, it has to be this near, and pull this much harder.
+const passing_distance: F32 = 0.8
+const passing_margin = 150
+
+pub fn step(edit pool: Pool, edit events: List<Event>) {
+  for index in 0..pool.rings.size {
+    for side in 0..=1 {
+      pass_on(edit pool, WhirlId { ring: index, side }, edit events)
+    }
+  }
+
+  for index in reverse 0..pool.bubbles.size {
+    id = strongest_near(pool, pool.bubbles[index].at) else continue
+    if touches_core(pool.bubbles[index], pool.whirl(id)) { pool.feed(id, index) }
+  }
+}
+
+// The velocity at which a bubble here is drawn toward a whirl's center.
+pub fn draw_at(pool: Pool, at: Vec2) -> Vec2? {
+  whirl = pool.whirl(try strongest_near(pool, at))
+  nearness = 1 - (whirl.at - at).length() / reach
+  (whirl.at - at).normalize_or_zero() * (meters_a_second(whirl.pull) * nearness * nearness)
+}
+
+// The strongest whirl that's in reach and has room for more air.
+fn strongest_near(pool: Pool, at: Vec2) -> WhirlId? {
+  var strongest: WhirlId? = none, pull = 0
+  for index, ring in pool.rings {
+    for side, whirl in ring.whirls {
+      if whirl.pull > pull and whirl.room() > 0 and (whirl.at - at).length() < reach {
+        (strongest, pull) = (WhirlId { ring: index, side }, whirl.pull)
+      }
+    }
+  }
+
+  strongest
+}
+
+fn touches_core(bubble: Bubble, whirl: Whirl) -> Bool {
+  (bubble.at - whirl.at).length() < radius_of(whirl.cargo) + 0.08
+}
+
+// A cargo isn't handed over at once. It comes loose, and has to spiral across to its new whirl.
+fn pass_on(edit pool: Pool, id: WhirlId, edit events: List<Event>) {
+  holder = pool.whirl(id)
+  rival = strongest_near(pool, holder.at) else return
+  if can_take_cargo(pool.whirl(rival), holder) {
+    pool.release(id)
+    events.push(:passed(holder.at))
+  }
+}
+
+fn can_take_cargo(taker: Whirl, holder: Whirl) -> Bool {
+  0 < holder.cargo.units() <= taker.room()
+    and taker.pull > holder.pull + passing_margin
+    and (taker.at - holder.at).length() < passing_distance
+}

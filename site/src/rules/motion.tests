@@ -1,0 +1,70 @@
+import shading { vec2 }
+import ./air { Air }
+import ./ring { Flick }
+
+const deep_hoop = Hoop { at: vec2(0, 7.4), radius: 1.6 }
+const down = vec2(0, 1)
+
+fn run(edit pool: Pool, steps: Int) -> List<Event> {
+  var events = List<Event>()
+  for _ in 0..steps { step(edit pool, deep_hoop, edit events) }
+  events
+}
+
+// A ring that's about to pass down through twenty units of air.
+fn fed_ring() -> Pool {
+  var pool = Pool()
+  for k in 0..10 { pool.blow(2, vec2(F32(k) * 0.2 - 0.9, 2.5)) }
+  pool.flick(Flick { at: vec2(0, 2.2), heading: down })
+  pool
+}
+
+test "a bubble in still water rises at its own speed, and surfaces" {
+  var pool = Pool()
+  pool.blow(3, vec2(0, 1))
+  expect run(edit pool, 115).is_empty()
+  expect run(edit pool, 10) is [:surfaced(_, Air { silver: 3, gold: 0 })]
+  expect pool.bubbles.is_empty()
+}
+
+test "bubbles that touch merge, and one that's too large splits" {
+  var pool = Pool()
+  pool.blow(12, vec2(0, 5))
+  pool.blow(11, vec2(0.1, 5))
+  _ = run(edit pool, 30)
+  expect pool.bubbles.map(loose => loose.air.units()) == [23]
+  _ = run(edit pool, 30)
+  expect pool.bubbles.map(loose => loose.air.units()) == [12, 11]
+}
+
+test "bubbles gather in both cores, and travel down with the ring" {
+  var pool = fed_ring()
+  _ = run(edit pool, 120)
+  expect pool.held_units() == 20 and pool.rings[0].center().y > 4
+  expect pool.rings[0].whirls.all(core => core.cargo.units() >= 8)
+}
+
+test "one ring fades before the hoop, and all of its air comes back up" {
+  var pool = fed_ring()
+  _ = run(edit pool, 1500)
+  expect pool.tally.score == 0 and pool.tally.surfaced == Air { silver: 20 }
+}
+
+test "a second ring takes the cargo from the first, and carries it through the hoop" {
+  var pool = fed_ring()
+  _ = run(edit pool, 220)
+  pool.flick(Flick { at: pool.rings[0].center() - down * 0.4, heading: down })
+  expect run(edit pool, 60).count(happened => happened is :passed(_)) == 2
+  expect pool.rings.map(carrier => carrier.units()) == [0, 20]
+
+  _ = run(edit pool, 1800)
+  expect pool.tally.score == 20 and pool.tally.surfaced == Air { gold: 20 }
+}
+
+test "a bubble floats out of a whirl that pulls less than it rises" {
+  var pool = Pool()
+  pool.flick(Flick { at: vec2(0, 6), heading: down, pull: 450 })
+  pool.blow(1, pool.rings[0].whirls[0].at)
+  _ = run(edit pool, 180)
+  expect pool.held_units() == 0 and pool.bubbles[0].at.y < pool.rings[0].center().y - 1
+}
