@@ -1,0 +1,90 @@
+// The game: a pool, two jars that leak air into it, and one hoop after another to fill.
+import random { Rng }
+import shading { Vec2, mix, vec2 }
+import ./basin { shallows, step_seconds }
+import ./course
+import ./event { Event }
+import ./hoop { Hoop }
+import ./motion
+import ./pool { Pool }
+import ./ring { Flick }
+
+// A full hoop stays for this many steps, so that the rest of a cargo can follow through it.
+const steps_to_linger = 150
+
+// The jars take turns. Each gurgles once in this many steps.
+const jar_period = 420
+
+// `filled` is the points that have been scored in this round.
+pub type Game {
+  pub half_width: F32,
+  pub readonly pool: Pool = Pool(),
+  pub readonly hoop: Hoop,
+  pub readonly round: Size = 0,
+  pub readonly filled: Int = 0,
+  steps: Size = 0,
+  steps_full: Int = 0,
+  events: List<Event> = [],
+  rng: Rng,
+}
+
+pub fn Game.new(half_width: F32, seed: Int) -> Game {
+  Game { half_width, hoop: course.hoop_for(0, 0, half_width), rng: random.new(seed) }
+}
+
+pub fn Game.time(self) -> F32 { F32(@steps) * step_seconds }
+
+pub fn Game.goal(self) -> Int { course.goal(@round) }
+
+pub fn Game.is_hoop_full(self) -> Bool { @filled >= @goal() }
+
+// Where the jars' mouths are.
+pub fn Game.jars(self) -> [Vec2; 2] {
+  x = min(@half_width * 0.8, 8)
+  [vec2(-x, shallows), vec2(x, shallows)]
+}
+
+pub fn Game.flick(edit self, flick: Flick) {
+  @pool.flick(flick)
+  @events.push(:flicked(flick))
+}
+
+// Blows one small bubble near this place, or in the shallows above it if it's any deeper.
+pub fn Game.blow(edit self, near: Vec2) {
+  (x, y) = @rng.float32_pair()
+  at = vec2(near.x + (x - 0.5) * 0.8, near.y.clamp(0.9, shallows) - y * 0.3)
+  @pool.blow(1 + @rng.below(2), at)
+}
+
+// Moves on by one step, and returns all that has happened since the last.
+pub fn Game.step(edit self) -> List<Event> {
+  @steps += 1
+  @leak_from_jars()
+  score_before = @pool.tally.score
+  motion.step(edit @pool, @hoop, edit @events)
+  @filled += @pool.tally.score - score_before
+  if @is_hoop_full() { @finish_round() }
+
+  home = course.hoop_for(@round, @time(), @half_width)
+  @hoop = Hoop {
+    at: @hoop.at + (home.at - @hoop.at) * 0.02,
+    radius: mix(@hoop.radius, home.radius, 0.02),
+  }
+
+  replace(edit @events, [])
+}
+
+fn Game.leak_from_jars(edit self) {
+  for index, mouth in @jars() {
+    is_gurgling = (@steps + index * jar_period / 2) % jar_period < 130
+    if @rng.chance(if is_gurgling { 0.14 } else { 0.02 }) {
+      @pool.blow(1 + @rng.below(3), mouth + vec2(F32(@rng.float() - 0.5) * 0.3, 0))
+    }
+  }
+}
+
+fn Game.finish_round(edit self) {
+  if @steps_full == 0 { @events.push(:filled(@hoop)) }
+  @steps_full += 1
+  if @steps_full == steps_to_linger { (@round, @filled, @steps_full) = (@round + 1, 0, 0) }
+}

@@ -1,0 +1,71 @@
+import shading { direction }
+import ./whirl { Pull }
+
+const down = vec2(0, 1)
+
+fn run(edit game: Game, steps: Int) -> List<Event> {
+  var events = List<Event>()
+  for _ in 0..steps { events.append(game.step()) }
+  events
+}
+
+fn deliver(edit game: Game, bubbles: Int) -> List<Event> {
+  for _ in 0..bubbles { game.blow(vec2(0, 2.5)) }
+  game.flick(Flick { at: vec2(0, 2.2), heading: down })
+  _ = run(edit game, 200)
+  game.flick(Flick { at: vec2(0, 4.6), heading: down })
+  run(edit game, 600)
+}
+
+test "a full hoop moves on, and the score is kept" {
+  var game = Game(9, 1)
+  expect deliver(edit game, 26).count(happened => happened is :filled(_)) == 1
+  expect (game.round, game.filled, game.goal()) == (1, 0, 45)
+  expect game.pool.tally.score >= 30 and game.hoop.at.x > 1 and game.hoop.radius < 1.8
+}
+
+test "too little air leaves the hoop waiting for more" {
+  var game = Game(9, 1)
+  _ = deliver(edit game, 10)
+  expect game.round == 0 and 10 <= game.filled <= 20
+}
+
+test "the jars' air rises without scoring" {
+  var game = Game(9, 1)
+  _ = run(edit game, 900)
+  expect game.pool.tally.surfaced.silver > 50 and game.pool.tally.score == 0
+}
+
+test "air can't be blown below the shallows" (depth: i8) {
+  var game = Game(9, 1)
+  game.blow(vec2(0, F32(depth)))
+  expect 0 < game.pool.bubbles[0].at.y <= 2.5
+}
+
+test "every hoop is between the jars, and is wider than a ring" (round: u8, time: u16, width: u8) {
+  game = Game(4.25 + F32(width) / 10, 1)
+  target = course.hoop_for(round, F32(time), game.half_width)
+  expect target.at.x.abs() + target.radius < game.jars()[1].x - 0.5
+  expect target.radius * 2 > ring.span
+}
+
+data Move { x: i8, y: u8, angle: u8, pull: Pull, bubbles: u8, pause: u8 }
+
+test "after any play, what was reported adds up to the tally, and all the air comes up" (
+  moves: [Move; 6],
+) {
+  var game = Game(9, 1), events = List<Event>()
+  for move in moves {
+    at = vec2(F32(move.x) / 50, F32(move.y) / 28)
+    for _ in 0..move.bubbles / 8 { game.blow(at) }
+    game.flick(Flick { at, heading: direction(F32(move.angle) / 40), pull: move.pull })
+    events.append(run(edit game, move.pause / 2))
+  }
+
+  var settled = copy game.pool
+  for _ in 0..2400 { motion.step(edit settled, game.hoop, edit events) }
+  expect settled.bubbles.is_empty() and settled.rings.is_empty()
+  expect events.sum(it => if it is :surfaced(_, air) { air.units() } else { 0 })
+    == settled.tally.blown
+  expect events.sum(it => if it is :scored(_, points) { points } else { 0 }) == settled.tally.score
+}
