@@ -30,3 +30,15 @@ pub fn color(tab: BrowserTab, x: F64, y: F64) -> Color {
   seen = tab.color_at(css("canvas"), 288.0 + x * pixels_a_meter, (y + 2.2) * pixels_a_meter)
   Color { r: seen.r, g: seen.g, b: seen.b }
 }
+
+// The colors at each pixel of a line that runs down from this place.
+pub fn colors_below(tab: BrowserTab, x: F64, y: F64, pixels: Int) -> List<Color> {
+  var colors = List<Color>()
+  for k in 0..pixels { colors.push(color(tab, x, y + F64(k) / pixels_a_meter)) }
+  colors
+}
+
+// The water has almost no red in it, so these stand out from it.
+pub fn Color.is_silver(self) -> Bool { @r > 110 and @b >= @r }
+
+pub fn Color.is_coral(self) -> Bool { @r > 150 and @r > @g + 30 and @r > @b + 50 }

@@ -36,6 +36,8 @@ pub fn Game.time(self) -> F32 { F32(@steps) * step_seconds }
 
 pub fn Game.goal(self) -> Int { course.goal(@round) }
 
+pub fn Game.progress(self) -> F32 { min(F32(@filled) / F32(@goal()), 1) }
+
 pub fn Game.is_hoop_full(self) -> Bool { @filled >= @goal() }
 
 // Where the jars' mouths are.

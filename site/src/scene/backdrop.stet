@@ -46,7 +46,7 @@ fn under_water(at: Vec2, below: F32, light: Light) -> Rgb {
   }
 
   if below < 1.3 { color += ceiling(at.x, below, light) }
-  color + light.palette.sun * rgb(0.12, 0.36, 0.4) * light.beams(at)
+  color + light.palette.sun * rgb(0.05, 0.3, 0.44) * light.beams(at)
 }
 
 // The light that comes through the underside of the waves, which stretches away behind the slice.

@@ -21,7 +21,7 @@ pub fn show(take frame: Frame, scene: Texture) {
     // A little grain keeps the dark water from showing bands.
     grain = 0.985 + noise(vec2(pixel.x, pixel.y) * 0.93) * 0.03
     color = (scene.sample(pixel.uv) + glow.sample(pixel.uv) * 0.45).rgb() * (vignette * grain)
-    color.map(amount => 1 - exp(-amount))
+    color.map(amount => max(1 - exp(-amount * 1.25), 0).pow(1.22))
   }))
 }
 
