@@ -1,5 +1,5 @@
 import test_tabs { open_tab, wait }
-import ./viewing { color, colors_below, look, open_pool }
+import ./viewing { color, colors_below, flick_down, look, open_pool, point }
 
 with test_tabs
 
@@ -28,4 +28,31 @@ test "bubbles rise from a jar, and the hoop waits in the deep" {
   expect colors_below(tab, 0, 6.9, 9).any(it => it.is_coral())
   expect colors_below(tab, 0.4, 7.6, 9).any(it => it.is_coral())
   expect not color(tab, 0.8, 7.4).is_coral()
+}
+
+test "a drag shows the tail, and letting go sends two whirls on their way" {
+  tab = open_pool()
+  point(tab, 4, 5)
+  tab.pointer_down()
+  point(tab, 4, 7)
+  look(tab)
+  expect color(tab, 4.25, 4.2).is_silver() and not color(tab, 4.25, 5.8).is_silver()
+
+  tab.pointer_up()
+  wait(1s)
+  look(tab)
+  expect not color(tab, 4.25, 4.9).is_silver()
+  for x in [3.25, 4.75] { expect colors_below(tab, x, 5.9, 20).any(it => it.is_pink()) }
+}
+
+test "bubbles that were blown gather in a ring's cores, and go down with it" {
+  tab = open_pool()
+  flick_down(tab, 4, 2.4, hold: 2s)
+  wait(2s)
+  look(tab)
+  for x in [3.25, 4.75] {
+    expect colors_below(tab, x, 3.8, 30).count(it => it.is_silver()) >= 8
+  }
+
+  expect colors_below(tab, 4, 3.8, 30).any(it => it.is_silver())
 }

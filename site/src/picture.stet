@@ -7,6 +7,8 @@ import ./scene/bubbles
 import ./scene/hoop_look
 import ./scene/lens
 import ./scene/light { Light }
+import ./scene/ring_look
+import ./scene/tail_look
 import ./world { World }
 
 pub fn draw(world: World, canvas: HTMLCanvasElement) {
@@ -34,6 +36,8 @@ fn draw_slice(edit pass: RenderPass, world: World, behind: Texture, light: Light
   pass.camera = world.camera
   pass.fill(pixel => behind.sample(pixel.uv).rgb())
   hoop_look.draw(edit pass, game.hoop, game.progress(), :far, light)
+  ring_look.draw(edit pass, game.pool.rings, light)
   bubbles.draw(edit pass, game.pool, behind, light)
   hoop_look.draw(edit pass, game.hoop, game.progress(), :near, light)
+  tail_look.draw(edit pass, world.tail, light)
 }

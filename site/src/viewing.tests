@@ -42,3 +42,20 @@ pub fn colors_below(tab: BrowserTab, x: F64, y: F64, pixels: Int) -> List<Color>
 pub fn Color.is_silver(self) -> Bool { @r > 110 and @b >= @r }
 
 pub fn Color.is_coral(self) -> Bool { @r > 150 and @r > @g + 30 and @r > @b + 50 }
+
+pub fn Color.is_pink(self) -> Bool { @r > 130 and @r > @g + 15 and @b > @g }
+
+pub fn Color.is_gold(self) -> Bool { @r > 190 and @g > 170 and @r > @b + 25 }
+
+pub fn point(tab: BrowserTab, x: F64, y: F64) {
+  tab.point_at(css("canvas"), 288.0 + x * pixels_a_meter, (y + 2.2) * pixels_a_meter)
+}
+
+// Presses at this place, holds still for a time, and then flicks straight down.
+pub fn flick_down(tab: BrowserTab, x: F64, y: F64, hold: Duration = 0s) {
+  point(tab, x, y)
+  tab.pointer_down()
+  wait(hold)
+  point(tab, x, y + 2.0)
+  tab.pointer_up()
+}

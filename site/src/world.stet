@@ -1,9 +1,14 @@
 // The pool and all that's in it. app.stet calls these methods, and picture.stet draws the result.
-import shading { Camera2d }
+import shading { Camera2d, Vec2 }
 import ./rules/game { Game }
 import ./scene/framing
+import ./tail { Tail }
 
-pub type World { pub readonly camera: Camera2d, pub readonly game: Game }
+pub type World {
+  pub readonly camera: Camera2d,
+  pub readonly game: Game,
+  pub readonly tail: Tail = Tail(),
+}
 
 // `aspect` is the window's width over its height.
 pub fn World.new(aspect: F32, seed: Int) -> World {
@@ -16,4 +21,16 @@ pub fn World.resize(edit self, aspect: F32) {
   @game.half_width = @camera.size.x / 2
 }
 
-pub fn World.step(edit self) { _ = @game.step() }
+// `uv` runs from (0, 0) to (1, 1) across the window.
+pub fn World.press(edit self, uv: Vec2) { @tail.press(framing.to_pool(@camera, uv)) }
+
+pub fn World.drag(edit self, uv: Vec2) { @tail.drag(framing.to_pool(@camera, uv)) }
+
+pub fn World.release(edit self) { @tail.release(edit @game) }
+
+pub fn World.cancel_press(edit self) { @tail.cancel() }
+
+pub fn World.step(edit self) {
+  @tail.step(edit @game)
+  _ = @game.step()
+}

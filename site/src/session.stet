@@ -1,0 +1,82 @@
+// The page's state. It passes input to the world, steps it 60 times a second, and has it drawn.
+import browser
+import gpu
+import graphics
+import shading { Vec2, vec2 }
+import ./picture
+import ./rules/basin { step_seconds }
+import ./world { World }
+
+// The world keeps nothing on the GPU, so a game outlasts the loss of one.
+pub var world = World(1.6, Random.below(1_000_000))
+pub var has_gpu: Bool? = none
+
+var screen: HTMLCanvasElement? = none
+
+// There's one tail, so it follows only the pointer that was pressed last.
+var pointer_id: Int? = none
+
+pub fn show_on(canvas: HTMLCanvasElement) { @screen = canvas }
+
+// ## Input
+
+pub fn press(event: PointerEvent) {
+  if event.button != 0 { return }
+  @pointer_id = event.id
+  @world.press(in_window(event))
+}
+
+pub fn drag(event: PointerEvent) {
+  if @pointer_id == event.id { @world.drag(in_window(event)) }
+}
+
+pub fn release(event: PointerEvent) {
+  if @pointer_id == event.id { @world.release() }
+}
+
+pub fn cancel_press() { @world.cancel_press() }
+
+fn in_window(event: PointerEvent) -> Vec2 {
+  vec2(F32(event.x / max(event.width, 1.0)), F32(event.y / max(event.height, 1.0)))
+}
+
+// ## Frames
+
+// A browser may take its GPU away, as after a long sleep, and then have none for a while.
+task find_gpu {
+  loop {
+    @has_gpu = await gpu.start()
+    if @has_gpu == true {
+      await gpu.lost()
+      @has_gpu = none
+    }
+
+    await sleep(2s)
+  }
+}
+
+task play {
+  run while @has_gpu == true and @screen is some(canvas)
+
+  var last_frame = await Window.next_frame(), unspent = step_seconds / 4
+  loop {
+    now = await Window.next_frame()
+
+    // Steps are all the same length. A hidden tab gets no frames, so the gap is limited.
+    unspent = min(unspent + F32((now - last_frame) / 1000.0), 4.25 * step_seconds)
+    last_frame = now
+    @world.resize(fit(canvas))
+    while unspent >= step_seconds {
+      @world.step()
+      unspent -= step_seconds
+    }
+
+    picture.draw(@world, canvas)
+  }
+}
+
+// Sizes the canvas to the window, and returns its width over its height.
+fn fit(canvas: HTMLCanvasElement) -> F32 {
+  graphics.resize_to_display(canvas, most_pixels: 3_000_000)
+  F32(max(canvas.width, 1)) / F32(max(canvas.height, 1))
+}

@@ -1,0 +1,64 @@
+// The viewer's tail. Holding it still blows bubbles, and a drag flicks a ring from where it began.
+import shading { Vec2, mix, smoothstep, vec2 }
+import ./rules/basin { floor_depth, step_seconds }
+import ./rules/game { Game }
+import ./rules/ring { Flick }
+import ./rules/whirl { strongest_pull }
+
+// A drag of this many meters makes the weakest ring, and the strongest.
+const shortest_drag: F32 = 0.35
+const longest_drag: F32 = 1.4
+
+// A press that's shorter than this is a tap, or the start of a flick.
+const steps_to_hold = 14
+const bubbles_in_a_tap = 8
+
+pub data Grip { anchor: Vec2, pointer: Vec2, steps: Size = 0 }
+
+// The latest flick, and how many seconds ago it was.
+pub data Stroke { flick: Flick, age: F32 = 0 }
+
+pub type Tail { pub readonly grip: Grip? = none, pub readonly stroke: Stroke? = none }
+
+pub fn Tail.new() -> Tail { Tail {} }
+
+// The flick that letting go now would make.
+pub fn Grip.flick(self) -> Flick? {
+  drag = @pointer - @anchor
+  if drag.length() < shortest_drag { return none }
+
+  effort = mix(0.5, 1, smoothstep(shortest_drag, longest_drag, drag.length()))
+  Flick {
+    at: vec2(@anchor.x, @anchor.y.clamp(0.8, floor_depth - 0.8)),
+    heading: drag.normalize_or_zero(),
+    pull: (effort * strongest_pull).to_int_clamped(0, strongest_pull),
+  }
+}
+
+pub fn Tail.press(edit self, at: Vec2) { @grip = Grip { anchor: at, pointer: at } }
+
+pub fn Tail.drag(edit self, to: Vec2) {
+  if edit @grip is some(grip) { grip.pointer = to }
+}
+
+pub fn Tail.cancel(edit self) { @grip = none }
+
+pub fn Tail.release(edit self, edit game: Game) {
+  grip = @grip.take() else return
+  if grip.flick() is some(flick) {
+    game.flick(flick)
+    @stroke = Stroke { flick }
+  } else if grip.steps < steps_to_hold {
+    for _ in 0..bubbles_in_a_tap { game.blow(grip.anchor) }
+  }
+}
+
+pub fn Tail.step(edit self, edit game: Game) {
+  if edit @stroke is some(stroke) { stroke.age += step_seconds }
+  if edit @grip is some(grip) {
+    grip.steps += 1
+    if grip.steps >= steps_to_hold and grip.steps % 2 == 0 and grip.flick() is none {
+      game.blow(grip.anchor)
+    }
+  }
+}

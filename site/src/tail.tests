@@ -1,0 +1,35 @@
+// Presses at (1, 2), drags by this much, waits, and lets go.
+fn after_gesture(drag: Vec2, steps: Int) -> Game {
+  var tail = Tail(), game = Game(9, 1)
+  tail.press(vec2(1, 2))
+  tail.drag(vec2(1, 2) + drag)
+  for _ in 0..steps { tail.step(edit game) }
+  tail.release(edit game)
+  game
+}
+
+test "a drag flicks one ring from where it began, and blows no air" {
+  pool = after_gesture(vec2(-3, 4), 60).pool
+  expect pool.rings.size == 1 and pool.tally.blown == 0
+  expect (pool.rings[0].center() - vec2(1, 2)).length() < 0.001
+  expect (pool.rings[0].heading() - vec2(-0.6, 0.8)).length() < 0.001
+  expect pool.rings[0].pull() == 3200
+}
+
+test "a short drag makes a weaker ring" {
+  expect 1600 <= after_gesture(vec2(0, 0.5), 5).pool.rings[0].pull() < 1800
+}
+
+test "a press of any length blows bubbles if it hardly moves" (steps: u8) {
+  pool = after_gesture(vec2(0.1, 0.1), steps).pool
+  expect pool.rings.is_empty() and pool.tally.blown > 0
+}
+
+test "a canceled drag does nothing" {
+  var tail = Tail(), game = Game(9, 1)
+  tail.press(vec2(1, 2))
+  tail.drag(vec2(1, 5))
+  tail.cancel()
+  tail.release(edit game)
+  expect game.pool.rings.is_empty() and game.pool.tally.blown == 0
+}
