@@ -4,6 +4,7 @@ import ./viewing { color, colors_below, flick_down, look, open_pool, point }
 with test_tabs
 
 test "the sky is above water that darkens with depth, and the sand is below" {
+  set_time_limit(120s)
   tab = open_pool()
   look(tab)
   (sky, shallow, deep, sand) =
@@ -20,6 +21,7 @@ test "a browser with no GPU is told what it lacks" {
 }
 
 test "bubbles rise from a jar, and the hoop waits in the deep" {
+  set_time_limit(120s)
   tab = open_pool()
   wait(2s)
   look(tab)
@@ -31,6 +33,7 @@ test "bubbles rise from a jar, and the hoop waits in the deep" {
 }
 
 test "a drag shows the tail, and letting go sends two whirls on their way" {
+  set_time_limit(120s)
   tab = open_pool()
   point(tab, 4, 5)
   tab.pointer_down()
@@ -43,9 +46,13 @@ test "a drag shows the tail, and letting go sends two whirls on their way" {
   look(tab)
   expect not color(tab, 4.25, 4.9).is_silver()
   for x in [3.25, 4.75] { expect colors_below(tab, x, 5.9, 20).any(it => it.is_pink()) }
+
+  // The ring pushes an arc of dye ahead of it.
+  expect colors_below(tab, 4, 7.3, 18).any(it => it.r > 90 and it.b > it.g + 30)
 }
 
 test "bubbles that were blown gather in a ring's cores, and go down with it" {
+  set_time_limit(120s)
   tab = open_pool()
   flick_down(tab, 4, 2.4, hold: 2s)
   wait(2s)

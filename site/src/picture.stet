@@ -1,17 +1,34 @@
 // Draws the world, from far to near.
 import browser
+import gpu
 import graphics { Frame, RenderPass, Texture }
 import shading { transparent }
+import ./rules/flow
 import ./scene/backdrop
 import ./scene/bubbles
 import ./scene/hoop_look
 import ./scene/lens
 import ./scene/light { Light }
+import ./scene/motes { Motes }
 import ./scene/ring_look
+import ./scene/silk { Silk }
 import ./scene/tail_look
 import ./world { World }
 
-pub fn draw(world: World, canvas: HTMLCanvasElement) {
+// The parts of the picture that stay on the GPU from frame to frame. Nothing in the game depends on
+// them.
+pub type Picture { silk: Silk, motes: Motes }
+
+pub fn Picture.new() -> Picture { Picture { silk: Silk(), motes: Motes() } }
+
+pub fn Picture.step(edit self, world: World) {
+  rings = world.game.pool.rings
+  eddies = gpu.Buffer.of(flow.eddies_of(rings))
+  @silk.step(rings, eddies)
+  @motes.step(eddies)
+}
+
+pub fn Picture.draw(self, world: World, canvas: HTMLCanvasElement) {
   var frame = Frame.new(canvas)
   light = Light(world.game.time(), world.camera, world.camera.size.y / F32(frame.height))
   behind = frame.render_to_texture(frame.width, frame.height, transparent, (edit pass) => {
@@ -19,7 +36,7 @@ pub fn draw(world: World, canvas: HTMLCanvasElement) {
   })
 
   scene = frame.render_to_texture(frame.width, frame.height, transparent, (edit pass) => {
-    draw_slice(edit pass, world, behind, light)
+    @draw_slice(edit pass, world, behind, light)
   })
 
   lens.show(frame, scene)
@@ -31,11 +48,13 @@ fn draw_behind(edit pass: RenderPass, world: World, light: Light) {
   pass.fill(pixel => backdrop.color_at(pixel.position_2d(), 0, light))
 }
 
-fn draw_slice(edit pass: RenderPass, world: World, behind: Texture, light: Light) {
+fn Picture.draw_slice(self, edit pass: RenderPass, world: World, behind: Texture, light: Light) {
   game = world.game
   pass.camera = world.camera
   pass.fill(pixel => behind.sample(pixel.uv).rgb())
   hoop_look.draw(edit pass, game.hoop, game.progress(), :far, light)
+  @motes.draw(edit pass, light)
+  @silk.draw(edit pass, light)
   ring_look.draw(edit pass, game.pool.rings, light)
   bubbles.draw(edit pass, game.pool, behind, light)
   hoop_look.draw(edit pass, game.hoop, game.progress(), :near, light)

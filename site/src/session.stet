@@ -3,7 +3,7 @@ import browser
 import gpu
 import graphics
 import shading { Vec2, vec2 }
-import ./picture
+import ./picture { Picture }
 import ./rules/basin { step_seconds }
 import ./world { World }
 
@@ -58,6 +58,7 @@ task find_gpu {
 task play {
   run while @has_gpu == true and @screen is some(canvas)
 
+  var picture = Picture()
   var last_frame = await Window.next_frame(), unspent = step_seconds / 4
   loop {
     now = await Window.next_frame()
@@ -68,6 +69,7 @@ task play {
     @world.resize(fit(canvas))
     while unspent >= step_seconds {
       @world.step()
+      picture.step(@world)
       unspent -= step_seconds
     }
 

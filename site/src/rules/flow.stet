@@ -35,3 +35,9 @@ pub fn velocity_at(eddies: [Eddy], at: Vec2) -> Vec2 {
   for eddy in eddies { sum += eddy.velocity_at(at) }
   sum
 }
+
+// Where the water takes a speck. It goes by the flow halfway along, or it would spiral outward.
+pub fn carry(eddies: [Eddy], from: Vec2, seconds: F32) -> Vec2 {
+  halfway = from + velocity_at(eddies, from) * (seconds / 2)
+  from + velocity_at(eddies, halfway) * seconds
+}

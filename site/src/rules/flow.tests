@@ -14,3 +14,12 @@ test "a ring drives water forward through its middle, and back round its outside
   expect velocity_at(eddies, vec2(0, 4)).y > 3
   expect velocity_at(eddies, vec2(1.2, 4)).y < -1 and velocity_at(eddies, vec2(-1.2, 4)).y < -1
 }
+
+test "a speck circles a whirl without drifting away from it" {
+  var speck = vec2(0.5, 0)
+  for _ in 0..300 {
+    speck = carry([Eddy { at: vec2(0, 0), swirl: 3 }], speck, 1.0 / 60)
+  }
+
+  expect speck.length().is_near(0.5, 0.01) and speck.x < 0.4
+}

@@ -17,12 +17,12 @@ const hues: [Rgb; _] = [
   rgb(1, 0.12, 0.42), rgb(0.05, 1, 0.6), rgb(0.5, 0.2, 1.3), rgb(0.1, 0.7, 1.3),
 ]
 
-pub data Spiral { at: Vec2, turn: F32, strength: F32, hue: Rgb, age: F32 }
+data Spiral { at: Vec2, turn: F32, strength: F32, hue: Rgb, age: F32 }
 
 // `girth` is the radius of the tube of air, which is 0 for an empty ring.
 data Ghost { center: Vec2, arm: Vec2, color: Rgb, girth: F32 }
 
-pub fn spirals_of(rings: [Ring]) -> List<Spiral> {
+fn spirals_of(rings: [Ring]) -> List<Spiral> {
   var spirals = List<Spiral>()
   for ring in rings {
     for side, whirl in ring.whirls {
@@ -30,7 +30,7 @@ pub fn spirals_of(rings: [Ring]) -> List<Spiral> {
         at: whirl.at,
         turn: turn(side),
         strength: strength_of(whirl.pull),
-        hue: hue_of(ring),
+        hue: hue(ring.number),
         age: ring.age,
       })
     }
@@ -39,7 +39,7 @@ pub fn spirals_of(rings: [Ring]) -> List<Spiral> {
   spirals
 }
 
-fn hue_of(ring: Ring) -> Rgb { hues[ring.number.floor_mod(hues.size)] }
+pub fn hue(ring_number: Int) -> Rgb { hues[ring_number.floor_mod(hues.size)] }
 
 fn strength_of(pull: Pull) -> F32 { F32(pull) / strongest_pull }
 
@@ -68,14 +68,14 @@ fn Spiral.color_at(self, at: Vec2) -> Rgb {
 
   // The arms turn more slowly as the ring gets older.
   angle = offset.y.atan2(offset.x + 0.0001) * @turn - ln(1 + @age * 0.4) * 22
-  arms = saturate(sin(angle * 3 + ln(distance + 0.15) * 9)).powi(6) * smoothstep(1, 0.2, distance)
+  arms = saturate(sin(angle * 2 + ln(distance + 0.15) * 15)).powi(3) * smoothstep(1, 0, distance)
   brightness = smoothstep(0.03, 0.6, @strength) * smoothstep(0, 0.15, @age)
   ((@hue + 0.12) * arms + (@hue + 0.4) * glow(distance, 0.1) * 2) * brightness
 }
 
 fn ghost_of(ring: Ring) -> Ghost {
   air = Air { silver: ring.silver(), gold: ring.gold() }
-  empty = hue_of(ring) * (strength_of(ring.pull()) * 0.45)
+  empty = hue(ring.number) * (strength_of(ring.pull()) * 0.45)
   color = empty.mix(bubbles.color_of(air) * 0.55, smoothstep(0, 10, F32(air.units())))
   Ghost { center: ring.center(), arm: ring.arm(), color, girth: min(radius_of(air) * 0.2, 0.1) }
 }
