@@ -63,3 +63,13 @@ test "bubbles that were blown gather in a ring's cores, and go down with it" {
 
   expect colors_below(tab, 4, 3.8, 30).any(it => it.is_silver())
 }
+
+test "the mother and her calf each have a dark back and a pale belly" {
+  set_time_limit(120s)
+  tab = open_pool()
+  look(tab)
+  for (x, y) in [(-3.1, 1.4), (-4.9, 3.25)] {
+    expect colors_below(tab, x, y - 0.3, 8).any(it => it.r > 25 and it.g < 110)
+    expect colors_below(tab, x, y, 9).any(it => it.is_silver())
+  }
+}

@@ -6,6 +6,7 @@ import shading { transparent }
 import ./rules/flow
 import ./scene/backdrop
 import ./scene/bubbles
+import ./scene/dolphin_look
 import ./scene/hoop_look
 import ./scene/lens
 import ./scene/light { Light }
@@ -46,6 +47,8 @@ pub fn Picture.draw(self, world: World, canvas: HTMLCanvasElement) {
 fn draw_behind(edit pass: RenderPass, world: World, light: Light) {
   pass.camera = world.camera
   pass.fill(pixel => backdrop.color_at(pixel.position_2d(), 0, light))
+  dolphin_look.draw(edit pass, world.pod.calf, 0.25, light)
+  dolphin_look.draw(edit pass, world.pod.mother, 0.08, light)
 }
 
 fn Picture.draw_slice(self, edit pass: RenderPass, world: World, behind: Texture, light: Light) {

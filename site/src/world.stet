@@ -1,5 +1,6 @@
 // The pool and all that's in it. app.stet calls these methods, and picture.stet draws the result.
 import shading { Camera2d, Vec2 }
+import ./life/pod { Pod }
 import ./rules/game { Game }
 import ./scene/framing
 import ./tail { Tail }
@@ -8,6 +9,7 @@ pub type World {
   pub readonly camera: Camera2d,
   pub readonly game: Game,
   pub readonly tail: Tail = Tail(),
+  pub readonly pod: Pod = Pod(),
 }
 
 // `aspect` is the window's width over its height.
@@ -32,5 +34,6 @@ pub fn World.cancel_press(edit self) { @tail.cancel() }
 
 pub fn World.step(edit self) {
   @tail.step(edit @game)
+  @pod.step(@game)
   _ = @game.step()
 }

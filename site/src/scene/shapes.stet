@@ -15,3 +15,8 @@ pub fn limb(at: Vec2, start: Vec2, end: Vec2, start_radius: F32, end_radius: F32
 
 // A soft line or spot, which is 1 at no distance and has mostly faded at `width`.
 pub fn glow(distance: F32, width: F32) -> F32 { exp(-(distance / width).powi(2)) }
+
+// Joins two shapes, and rounds the crease between them over this `width`.
+pub fn blend(a: F32, b: F32, width: F32) -> F32 {
+  min(a, b) - saturate(1 - (a - b).abs() / width).powi(2) * width / 4
+}
