@@ -48,7 +48,7 @@ fn draw_behind(edit pass: RenderPass, world: World, light: Light) {
   pass.camera = world.camera
   pass.fill(pixel => backdrop.color_at(pixel.position_2d(), 0, light))
   dolphin_look.draw(edit pass, world.pod.calf, 0.25, light)
-  dolphin_look.draw(edit pass, world.pod.mother, 0.08, light)
+  dolphin_look.draw(edit pass, world.pod.mother.body, 0.08, light)
 }
 
 fn Picture.draw_slice(self, edit pass: RenderPass, world: World, behind: Texture, light: Light) {

@@ -24,7 +24,10 @@ pub fn World.resize(edit self, aspect: F32) {
 }
 
 // `uv` runs from (0, 0) to (1, 1) across the window.
-pub fn World.press(edit self, uv: Vec2) { @tail.press(framing.to_pool(@camera, uv)) }
+pub fn World.press(edit self, uv: Vec2) {
+  @tail.press(framing.to_pool(@camera, uv))
+  @pod.make_way()
+}
 
 pub fn World.drag(edit self, uv: Vec2) { @tail.drag(framing.to_pool(@camera, uv)) }
 
@@ -33,7 +36,10 @@ pub fn World.release(edit self) { @tail.release(edit @game) }
 pub fn World.cancel_press(edit self) { @tail.cancel() }
 
 pub fn World.step(edit self) {
+  if @tail.grip is not none { @pod.make_way() }
   @tail.step(edit @game)
-  @pod.step(@game)
-  _ = @game.step()
+  @pod.step(edit @game)
+  for event in @game.step() {
+    if event is :filled(_) { @pod.celebrate() }
+  }
 }

@@ -31,6 +31,8 @@ pub fn Dolphin.beak(self) -> Vec2 { @at + direction(@heading) * (@length * shoul
 
 pub fn Dolphin.is_airborne(self) -> Bool { @at.y < 0 }
 
+pub fn Dolphin.is_facing(self, place: Vec2) -> Bool { @angle_to(place - @at).abs() < 0.7 }
+
 // Moves on by one step.
 pub fn Dolphin.swim(edit self, goal: Vec2, wanted_speed: F32) {
   if @is_airborne() { @fly() } else { @steer(goal, wanted_speed) }

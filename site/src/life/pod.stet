@@ -1,24 +1,35 @@
 // A mother dolphin and her calf.
-import shading { Vec2, sin, vec2 }
+import shading { Vec2, direction, vec2 }
 import ../rules/game { Game }
 import ./dolphin { Dolphin }
+import ./mother { Mother }
 
-pub type Pod { pub readonly mother: Dolphin, pub readonly calf: Dolphin }
+// The mother takes her turn once the viewer has been still for this long.
+const steps_of_patience = 900
+
+pub type Pod { pub readonly mother: Mother, pub readonly calf: Dolphin, steps_to_wait: Size = 0 }
 
 pub fn Pod.new() -> Pod {
-  Pod {
-    mother: Dolphin { length: 3.8, at: vec2(-3.2, 1.3), heading: 0.5 },
-    calf: Dolphin { length: 2.1, at: vec2(-5, 3.2), heading: 0.2 },
-  }
+  Pod { mother: Mother(), calf: Dolphin { length: 2.1, at: vec2(-5, 3.2), heading: 0.2 } }
 }
 
-pub fn Pod.step(edit self, game: Game) {
-  @mother.swim(tour(game.time(), game.half_width), 2.2)
-  beside_mother = @mother.at + vec2(0, 1)
-  @calf.swim(beside_mother, ((beside_mother - @calf.at).length() * 1.5).clamp(1.5, 4))
+pub fn Pod.make_way(edit self) { @steps_to_wait = steps_of_patience }
+
+pub fn Pod.is_playing(self) -> Bool { @steps_to_wait == 0 }
+
+pub fn Pod.celebrate(edit self) { @mother.wants_to_leap = true }
+
+pub fn Pod.step(edit self, edit game: Game) {
+  @steps_to_wait = max(@steps_to_wait - 1, 0)
+  @mother.step(edit game, @is_playing())
+  goal = @calf_goal(game)
+  @calf.swim(goal, ((goal - @calf.at).length() * 1.2).clamp(1.6, max(@mother.body.speed, 3)))
 }
 
-// A point that wanders round the pool in a figure of eight.
-fn tour(time: F32, half_width: F32) -> Vec2 {
-  vec2(sin(time * 0.4) * min(half_width * 0.75, 8), 3.6 + sin(time * 0.8) * 1.9)
+// The calf circles the viewer's newest ring. Otherwise it circles its mother, or races her.
+fn Pod.calf_goal(self, game: Game) -> Vec2 {
+  var center = @mother.body.at + @mother.body.velocity() * 0.6
+  if not @is_playing() and game.pool.rings.last() is some(ring) { center = ring.center() }
+  goal = center + direction(game.time() * 0.8) * vec2(2.8, 1.2)
+  vec2(goal.x.clamp(1.5 - game.half_width, game.half_width - 1.5), min(goal.y, 7))
 }

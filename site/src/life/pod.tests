@@ -1,0 +1,42 @@
+import ../rules/event { Event }
+
+fn run(edit pod: Pod, edit game: Game, seconds: Int) -> List<Event> {
+  var events = List<Event>()
+  for _ in 0..seconds * 60 {
+    pod.step(edit game)
+    for happened in game.step() {
+      if happened is :filled(_) { pod.celebrate() }
+      events.push(happened)
+    }
+  }
+
+  events
+}
+
+test "left alone, the mother passes air from ring to ring and fills hoop after hoop" {
+  var pod = Pod(), game = Game(each(4.25, 9.6, 14), each(1, 2))
+  events = run(edit pod, edit game, 180)
+  expect game.round >= 4
+  expect events.count(happened => happened is :passed(_)) >= 16
+}
+
+test "while the viewer plays, she brings air and makes no rings, and later she starts again" {
+  var pod = Pod(), game = Game(9.6, 1)
+  pod.make_way()
+  _ = run(edit pod, edit game, 1)
+  expect game.pool.bubbles.count(loose => loose.at.x.abs() < 4) >= 3
+  _ = run(edit pod, edit game, 13)
+  expect game.pool.flicks == 0
+  _ = run(edit pod, edit game, 15)
+  expect game.pool.flicks > 0
+}
+
+test "neither dolphin strays far from the window" {
+  var pod = Pod(), game = Game(each(4.25, 9.6), 3)
+  for _ in 0..300 {
+    _ = run(edit pod, edit game, 1)
+    for swimmer in [pod.mother.body, pod.calf] {
+      expect swimmer.at.x.abs() < game.half_width + 2.5 and -3 < swimmer.at.y < 9
+    }
+  }
+}
