@@ -14,6 +14,7 @@ import ./scene/motes { Motes }
 import ./scene/ring_look
 import ./scene/silk { Silk }
 import ./scene/tail_look
+import ./scene/waves
 import ./world { World }
 
 // The parts of the picture that stay on the GPU from frame to frame. Nothing in the game depends on
@@ -46,7 +47,12 @@ pub fn Picture.draw(self, world: World, canvas: HTMLCanvasElement) {
 // What lies behind the slice has a pass of its own, so that the things in the slice can bend it.
 fn draw_behind(edit pass: RenderPass, world: World, light: Light) {
   pass.camera = world.camera
-  pass.fill(pixel => backdrop.color_at(pixel.position_2d(), 0, light))
+  surface = gpu.Buffer.of(world.splashes.waves.profile(light.time))
+  pass.fill(pixel => {
+    at = pixel.position_2d()
+    backdrop.color_at(at, waves.waterline(surface.items(), at.x), light)
+  })
+
   dolphin_look.draw(edit pass, world.pod.calf, 0.25, light)
   dolphin_look.draw(edit pass, world.pod.mother.body, 0.08, light)
 }
@@ -61,5 +67,6 @@ fn Picture.draw_slice(self, edit pass: RenderPass, world: World, behind: Texture
   ring_look.draw(edit pass, game.pool.rings, light)
   bubbles.draw(edit pass, game.pool, behind, light)
   hoop_look.draw(edit pass, game.hoop, game.progress(), :near, light)
+  world.splashes.sparks.draw(edit pass, light)
   tail_look.draw(edit pass, world.tail, light)
 }

@@ -3,6 +3,7 @@ import shading { Camera2d, Vec2 }
 import ./life/pod { Pod }
 import ./rules/game { Game }
 import ./scene/framing
+import ./scene/splashes { Splashes }
 import ./tail { Tail }
 
 pub type World {
@@ -10,6 +11,7 @@ pub type World {
   pub readonly game: Game,
   pub readonly tail: Tail = Tail(),
   pub readonly pod: Pod = Pod(),
+  pub readonly splashes: Splashes = Splashes(),
 }
 
 // `aspect` is the window's width over its height.
@@ -41,5 +43,8 @@ pub fn World.step(edit self) {
   @pod.step(edit @game)
   for event in @game.step() {
     if event is :filled(_) { @pod.celebrate() }
+    @splashes.answer(event)
   }
+
+  @splashes.step([@pod.mother.body, @pod.calf])
 }
