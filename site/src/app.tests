@@ -1,9 +1,9 @@
 import test_tabs { open_tab, wait }
-import ./viewing { color, colors_below, flick_down, look, open_pool, point }
+import ./viewing { color, colors_below, colors_beside, flick_down, look, open_pool, point }
 
 with test_tabs
 
-test "the sky is above water that darkens with depth, and the sand is below" {
+test "the sky is above water that darkens with depth, and there are fish, plants and sand" {
   set_time_limit(120s)
   tab = open_pool()
   look(tab)
@@ -12,6 +12,10 @@ test "the sky is above water that darkens with depth, and the sand is below" {
   expect sky.brightness() > shallow.brightness() > deep.brightness() + 80
   expect deep.b > deep.g > deep.r
   expect sand.r > deep.r + 10
+
+  expect colors_beside(tab, -5.6, 8.1, 15).any(it => it.r > it.g + 15)  // A pink sea fan.
+  expect colors_beside(tab, -9.2, 9, 15).any(it => it.g > it.b + 15)    // Sea grass.
+  expect colors_below(tab, -7.1, 4.8, 48).any(it => it.is_clay())       // The shoal.
 }
 
 test "a browser with no GPU is told what it lacks" {
@@ -20,13 +24,18 @@ test "a browser with no GPU is told what it lacks" {
   expect tab.is_visible("This pool needs a browser that has WebGPU.")
 }
 
-test "bubbles rise from a jar, and the hoop waits in the deep" {
+test "bubbles rise from jars that stand on columns, and the hoop waits in the deep" {
   set_time_limit(120s)
   tab = open_pool()
   wait(2s)
   look(tab)
   expect colors_below(tab, -7.68, 1.3, 33).any(it => it.is_silver())
   expect not colors_below(tab, 9, 1.3, 33).any(it => it.is_silver())
+  for side in [-1.0, 1.0] {
+    expect color(tab, side * 7.6, 3.45).is_clay()
+    expect color(tab, side * 7.5, 5.3).brightness() > color(tab, side * 6.9, 5.3).brightness()
+  }
+
   expect colors_below(tab, 0, 6.9, 9).any(it => it.is_coral())
   expect colors_below(tab, 0.4, 7.6, 9).any(it => it.is_coral())
   expect not color(tab, 0.8, 7.4).is_coral()

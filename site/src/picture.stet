@@ -7,11 +7,14 @@ import ./rules/flow
 import ./scene/backdrop
 import ./scene/bubbles
 import ./scene/dolphin_look
+import ./scene/fish_look
 import ./scene/hoop_look
 import ./scene/lens
 import ./scene/light { Light }
 import ./scene/motes { Motes }
+import ./scene/reef { Reef }
 import ./scene/ring_look
+import ./scene/ruins
 import ./scene/silk { Silk }
 import ./scene/tail_look
 import ./scene/waves
@@ -19,9 +22,9 @@ import ./world { World }
 
 // The parts of the picture that stay on the GPU from frame to frame. Nothing in the game depends on
 // them.
-pub type Picture { silk: Silk, motes: Motes }
+pub type Picture { silk: Silk, motes: Motes, reef: Reef }
 
-pub fn Picture.new() -> Picture { Picture { silk: Silk(), motes: Motes() } }
+pub fn Picture.new() -> Picture { Picture { silk: Silk(), motes: Motes(), reef: Reef() } }
 
 pub fn Picture.step(edit self, world: World) {
   rings = world.game.pool.rings
@@ -53,6 +56,8 @@ fn draw_behind(edit pass: RenderPass, world: World, light: Light) {
     backdrop.color_at(at, waves.waterline(surface.items(), at.x), light)
   })
 
+  ruins.draw(edit pass, world.game.jars(), light)
+  fish_look.draw(edit pass, world.shoal.fish, light)
   dolphin_look.draw(edit pass, world.pod.calf, 0.25, light)
   dolphin_look.draw(edit pass, world.pod.mother.body, 0.08, light)
 }
@@ -61,6 +66,7 @@ fn Picture.draw_slice(self, edit pass: RenderPass, world: World, behind: Texture
   game = world.game
   pass.camera = world.camera
   pass.fill(pixel => behind.sample(pixel.uv).rgb())
+  @reef.draw(edit pass, gpu.Buffer.of(flow.eddies_of(game.pool.rings)), light)
   hoop_look.draw(edit pass, game.hoop, game.progress(), :far, light)
   @motes.draw(edit pass, light)
   @silk.draw(edit pass, light)

@@ -38,10 +38,19 @@ pub fn colors_below(tab: BrowserTab, x: F64, y: F64, pixels: Int) -> List<Color>
   colors
 }
 
+// The same for a line that runs to the right.
+pub fn colors_beside(tab: BrowserTab, x: F64, y: F64, pixels: Int) -> List<Color> {
+  var colors = List<Color>()
+  for k in 0..pixels { colors.push(color(tab, x + F64(k) / pixels_a_meter, y)) }
+  colors
+}
+
 // The water has almost no red in it, so these stand out from it.
 pub fn Color.is_silver(self) -> Bool { @r > 110 and @b >= @r }
 
 pub fn Color.is_coral(self) -> Bool { @r > 150 and @r > @g + 30 and @r > @b + 50 }
+
+pub fn Color.is_clay(self) -> Bool { @r > @g + 25 and @g > @b + 10 }
 
 pub fn Color.is_pink(self) -> Bool { @r > 130 and @r > @g + 15 and @b > @g }
 

@@ -1,6 +1,7 @@
 // The pool and all that's in it. app.stet calls these methods, and picture.stet draws the result.
 import shading { Camera2d, Vec2 }
 import ./life/pod { Pod }
+import ./life/shoal { Shoal }
 import ./rules/game { Game }
 import ./scene/framing
 import ./scene/splashes { Splashes }
@@ -11,13 +12,15 @@ pub type World {
   pub readonly game: Game,
   pub readonly tail: Tail = Tail(),
   pub readonly pod: Pod = Pod(),
+  pub readonly shoal: Shoal,
   pub readonly splashes: Splashes = Splashes(),
 }
 
 // `aspect` is the window's width over its height.
 pub fn World.new(aspect: F32, seed: Int) -> World {
   camera = framing.camera(aspect)
-  World { camera, game: Game(camera.size.x / 2, seed) }
+  game = Game(camera.size.x / 2, seed)
+  World { camera, shoal: Shoal(game), game }
 }
 
 pub fn World.resize(edit self, aspect: F32) {
@@ -46,5 +49,6 @@ pub fn World.step(edit self) {
     @splashes.answer(event)
   }
 
+  @shoal.step(@game, [@pod.mother.body.beak(), @pod.calf.beak()])
   @splashes.step([@pod.mother.body, @pod.calf])
 }

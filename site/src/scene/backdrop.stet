@@ -46,7 +46,7 @@ fn under_water(at: Vec2, below: F32, light: Light) -> Rgb {
   }
 
   if below < 1.3 { color += ceiling(at.x, below, light) }
-  color + light.palette.sun * rgb(0.05, 0.3, 0.44) * light.beams(at)
+  color + light.sunbeam(at)
 }
 
 // The light that comes through the underside of the waves, which stretches away behind the slice.
@@ -63,5 +63,5 @@ fn sand(at: Vec2, light: Light) -> Rgb {
   ripples = sin(on_floor.y * 10 + on_floor.x * 1.5 + noise(on_floor * 0.9) * 7)
   grain = noise(at * 40)
   exposure = 0.17 + ripples * 0.03 + grain * 0.03 + light.caustics(on_floor * 1.3) * 0.6
-  light.shade(rgb(0.85, 0.72, 0.6), exposure, at)
+  light.shade(rgb(1.0, 1.0, 0.95), exposure, at)
 }

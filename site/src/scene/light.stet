@@ -36,6 +36,9 @@ pub fn Light.beams(self, at: Vec2) -> F32 {
   broad * broad * (0.45 + fine) * exp(-max(at.y, 0) * 0.27 - slant * slant * 3)
 }
 
+// The light that those beams scatter toward the viewer.
+pub fn Light.sunbeam(self, at: Vec2) -> Rgb { @palette.sun * rgb(0.05, 0.3, 0.44) * @beams(at) }
+
 // How a surface of this color looks, when `exposure` of the sunlight at its depth reaches it.
 pub fn Light.shade(self, color: Rgb, exposure: F32, at: Vec2) -> Rgb {
   // Water soaks up red first.

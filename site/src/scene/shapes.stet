@@ -20,3 +20,7 @@ pub fn glow(distance: F32, width: F32) -> F32 { exp(-(distance / width).powi(2))
 pub fn blend(a: F32, b: F32, width: F32) -> F32 {
   min(a, b) - saturate(1 - (a - b).abs() / width).powi(2) * width / 4
 }
+
+pub fn box(at: Vec2, half_size: Vec2) -> F32 {
+  max(at.x.abs() - half_size.x, at.y.abs() - half_size.y)
+}
