@@ -33,7 +33,7 @@ test "bubbles rise from jars that stand on columns, and the hoop waits in the de
   expect not colors_below(tab, 9, 1.3, 33).any(it => it.is_silver())
   for side in [-1.0, 1.0] {
     expect color(tab, side * 7.6, 3.45).is_clay()
-    expect color(tab, side * 7.5, 5.3).brightness() > color(tab, side * 6.9, 5.3).brightness()
+    expect color(tab, side * 7.5, 3.87).r > color(tab, side * 6.7, 3.87).r + 25
   }
 
   expect colors_below(tab, 0, 6.9, 9).any(it => it.is_coral())
@@ -77,7 +77,7 @@ test "the mother and her calf each have a dark back and a pale belly" {
   set_time_limit(120s)
   tab = open_pool()
   look(tab)
-  for (x, y) in [(-3.1, 1.4), (-4.9, 3.25)] {
+  for (x, y) in [(-3.1, 1.4), (2.6, 3.25)] {
     expect colors_below(tab, x, y - 0.3, 8).any(it => it.r > 25 and it.g < 110)
     expect colors_below(tab, x, y, 9).any(it => it.is_silver())
   }

@@ -58,7 +58,7 @@ fn draw_behind(edit pass: RenderPass, world: World, light: Light) {
 
   ruins.draw(edit pass, world.game.jars(), light)
   fish_look.draw(edit pass, world.shoal.fish, light)
-  dolphin_look.draw(edit pass, world.pod.calf, 0.25, light)
+  dolphin_look.draw(edit pass, world.pod.calf.body, 0.25, light)
   dolphin_look.draw(edit pass, world.pod.mother.body, 0.08, light)
 }
 

@@ -49,6 +49,6 @@ pub fn World.step(edit self) {
     @splashes.answer(event)
   }
 
-  @shoal.step(@game, [@pod.mother.body.beak(), @pod.calf.beak()])
-  @splashes.step([@pod.mother.body, @pod.calf])
+  @shoal.step(@game, @pod.bodies().map(body => body.beak()))
+  @splashes.step(@pod.bodies())
 }

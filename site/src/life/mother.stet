@@ -13,6 +13,7 @@ type Plan = roam(to: Vec2) | breathe(at: Vec2, speed: F32) | dive | escort(Int)
 const most_steps_for_a_plan = 600
 
 const bubbles_in_a_breath = 22
+const leaping_speed: F32 = 6.2
 
 // She sends a fresh ring after one whose pull has fallen to this.
 const tired_pull = 1500
@@ -47,6 +48,11 @@ pub fn Mother.step(edit self, edit game: Game, is_her_turn: Bool) {
   if @steps > most_steps_for_a_plan { @swim_off(game) }
 }
 
+// Where she's about to leave the water, if she's on her way up for a leap.
+pub fn Mother.leaping_place(self) -> Vec2? {
+  if @plan is :breathe(at, speed) and speed == leaping_speed { at } else { none }
+}
+
 fn Mother.begin(edit self, plan: Plan) { (@plan, @steps) = (plan, 0) }
 
 // She makes for the side of the pool that she's facing.
@@ -58,7 +64,7 @@ fn Mother.swim_off(edit self, game: Game) {
 // She comes up short of the hoop, so that she goes down again near it.
 fn Mother.go_up(edit self, game: Game) {
   if replace(edit @wants_to_leap, false) {
-    @begin(:breathe(vec2(@body.at.x * 0.55, -0.6), 6))
+    @begin(:breathe(vec2(@body.at.x * 0.55, -0.6), leaping_speed))
   } else {
     @begin(:breathe(vec2(mix(game.hoop.at.x, @body.at.x, 0.3), -0.6), 3))
   }

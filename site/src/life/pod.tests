@@ -35,8 +35,13 @@ test "neither dolphin strays far from the window" {
   var pod = Pod(), game = Game(each(4.25, 9.6), 3)
   for _ in 0..300 {
     _ = run(edit pod, edit game, 1)
-    for swimmer in [pod.mother.body, pod.calf] {
+    for swimmer in pod.bodies() {
       expect swimmer.at.x.abs() < game.half_width + 2.5 and -3 < swimmer.at.y < 9
     }
   }
+}
+
+test "the calf practices weaker rings than its mother's" {
+  var pod = Pod(), game = Game(9.6, 1)
+  expect run(edit pod, edit game, 60).count(it => it is :flicked(flick) and flick.pull < 3000) >= 5
 }
