@@ -1,5 +1,5 @@
 // Everything behind the slice: the sky, the far sea, the underside of the waves and the sand.
-import shading { Rgb, Vec2, exp, noise, rgb, sin, smoothstep, vec2 }
+import shading { Rgb, Vec2, exp, floor, noise, rgb, sin, smoothstep, vec2 }
 import ./light { Light }
 
 const horizon: F32 = -0.45
@@ -23,12 +23,20 @@ fn sky(at: Vec2, light: Light) -> Rgb {
   height = max(horizon - at.y, 0)
   from_sun = (at - light.sun_at).length()
   sun = light.coverage(from_sun - 0.22) * 6 + exp(-from_sun * 1.3) * 0.8
-  clear = light.palette.zenith.mix(light.palette.horizon, exp(-height * 1.3))
+  clear = light.palette.zenith.mix(light.palette.horizon, exp(-height * 1.3)) + stars(at, light)
 
   drift = vec2(at.x * 0.3 + light.time * 0.015, height * 1.7)
   puffs = noise(drift) * 0.6 + noise(drift * 2.7) * 0.28 + noise(drift * 7.1) * 0.12
   cloud = light.palette.horizon * 0.7 + light.palette.sun * (0.25 + exp(-from_sun * 0.4) * 0.6)
   clear.mix(cloud, smoothstep(0.52, 0.8, puffs) * 0.8) + light.palette.sun * sun
+}
+
+// Each square of a grid has one star, and most are too faint to see.
+fn stars(at: Vec2, light: Light) -> F32 {
+  square = (at * 3).map(floor)
+  star = (square + vec2(noise(square + 40), noise(square + 90)) * 0.8 + 0.1) / 3
+  twinkle = 1.2 + sin(light.time * 2 + star.x * 50) * 0.4
+  light.coverage((at - star).length() - 0.01) * noise(square).powi(7) * twinkle * light.night
 }
 
 fn far_sea(at: Vec2, light: Light) -> Rgb {

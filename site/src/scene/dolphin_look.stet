@@ -57,7 +57,11 @@ fn Spot.color(self, pixel: Fragment, roll: F32, haze: F32, light: Light) -> Rgba
     light.caustics(@at * vec2(1.7, 1.1)) * saturate(facing_up + 0.5) * smoothstep(0, 0.5, @at.y)
   roundness = 1 - sideways.powi(4) * 0.35 * (1 - finness)
   sheen = glow(facing_up - 0.68, 0.16) * 0.09 * (1 - finness)
-  lit = light.shade(skin * roundness + sheen, 0.85 + facing_up * 0.5 + dapple * 2.2, @at)
+
+  // At night, plankton glow where the water slides past the skin.
+  shimmer = rgb(0.05, 0.24, 0.4)
+    * ((0.12 + sideways.powi(6) * (1 - finness * 0.75) + dapple) * (0.15 + light.night * 0.7))
+  lit = light.shade(skin * roundness + sheen, 0.85 + facing_up * 0.5 + dapple * 2.2, @at) + shimmer
   lit.mix(light.water(@at), haze * smoothstep(0, 0.5, @at.y))
     .with_alpha(max(body, max(near_fin, far_fins)))
 }

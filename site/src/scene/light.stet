@@ -1,21 +1,20 @@
 // The light at one moment. Everything is colored by it, so that the parts look like one place.
 import shading { Camera2d, Rgb, Vec2, direction, exp, fract, noise, rgb, smoothstep, vec2 }
-
-pub data Palette { sun: Rgb, zenith: Rgb, horizon: Rgb, shallow: Rgb, deep: Rgb }
-
-const noon = Palette {
-  sun: rgb(1.25, 1.2, 1.0),
-  zenith: rgb(0.08, 0.3, 0.85),
-  horizon: rgb(0.8, 0.95, 1.1),
-  shallow: rgb(0.012, 0.3, 0.42),
-  deep: rgb(0.002, 0.022, 0.085),
-}
+import ./daylight { Daylight, Palette }
 
 // `pixel` is the size of one of the screen's pixels, in meters.
-pub data Light { palette: Palette, time: F32, camera: Camera2d, pixel: F32, sun_at: Vec2 }
+pub data Light {
+  palette: Palette,
+  sun_at: Vec2,
+  night: F32,
+  time: F32,
+  camera: Camera2d,
+  pixel: F32,
+}
 
 pub fn Light.new(time: F32, camera: Camera2d, pixel: F32) -> Light {
-  Light { palette: noon, time, camera, pixel, sun_at: vec2(camera.size.x * 0.1, -1.6) }
+  Daylight { palette, sun_at, night } = Daylight(time, camera.size.x)
+  Light { palette, sun_at, night, time, camera, pixel }
 }
 
 // How much of a pixel a shape covers, given the distance to its outline, which is negative inside.
@@ -37,7 +36,9 @@ pub fn Light.beams(self, at: Vec2) -> F32 {
 }
 
 // The light that those beams scatter toward the viewer.
-pub fn Light.sunbeam(self, at: Vec2) -> Rgb { @palette.sun * rgb(0.05, 0.3, 0.44) * @beams(at) }
+pub fn Light.sunbeam(self, at: Vec2) -> Rgb {
+  @palette.sun * rgb(0.03 + exp(-at.y.abs() * 0.7) * 0.2, 0.3, 0.44) * @beams(at)
+}
 
 // How a surface of this color looks, when `exposure` of the sunlight at its depth reaches it.
 pub fn Light.shade(self, color: Rgb, exposure: F32, at: Vec2) -> Rgb {

@@ -51,7 +51,8 @@ pub fn Motes.draw(self, edit pass: RenderPass, light: Light) {
 fn Mote.color_at(self, uv: Vec2, light: Light) -> Rgba {
   twinkle = 0.6 + sin(light.time * (1 + @size) + @size * 700) * 0.4
   sunlit = light.palette.sun * (light.beams(@at) * 2 + 0.1) * @size.powi(7)
-  sparkle = rgb(0.3, 0.8, 1) * (@stirred * @size)
+  sparkle =
+    rgb(0.3, 0.8, 1) * (@stirred * @size * (1 + light.night * 2) + @size.powi(20) * light.night)
   ((sunlit + sparkle) * twinkle).with_alpha(
     smoothstep(0.5, 0.1, (uv - 0.5).length()) * smoothstep(0.1, 0.5, @at.y)
   )

@@ -111,6 +111,7 @@ fn Twig.bent(self, point: Vec2, eddies: [Eddy], light: Light) -> Vec2 {
 fn Twig.color_at(self, at: Vec2, uv: Vec2, light: Light) -> Rgba {
   outline = (uv.y * 2 - 1).abs() * (@radius + light.pixel / 2) - @radius
   unburied = if @is_root { smoothstep(0.1, 0.8, uv.x) } else { 1 }
-  color = light.shade(@color, 0.8, at).mix(light.water(at), 0.25)
+  night_glow = @color * (light.night * (0.07 + sin(light.time * 0.8 + at.x + at.y * 2) * 0.04))
+  color = light.shade(@color, 0.8, at).mix(light.water(at), 0.25) + night_glow
   color.with_alpha(smoothstep(0.5, -0.5, outline / light.pixel) * unburied)
 }
