@@ -20,8 +20,8 @@ pub fn Calf.new() -> Calf {
 
 pub fn Calf.step(edit self, edit game: Game, mother: Mother, is_their_turn: Bool) {
   @steps_since_ring += 1
-  if mother.leaping_place() is some(place) {
-    @body.swim(place * vec2(0.6, 1), if @body.is_facing(place) { 5 } else { 2.5 })
+  if mother.leaping_way() is some(way) and @body.at.x * way < game.half_width - 4 {
+    @body.charge_upward(way, 4.6)
   } else if not is_their_turn and game.pool.rings.last() is some(ring) {
     @body.swim(in_view(ring.center() + direction(game.time() * 0.7) * vec2(3.6, 2), game), 2.2)
   } else {

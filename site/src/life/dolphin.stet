@@ -31,8 +31,6 @@ pub fn Dolphin.beak(self) -> Vec2 { @at + direction(@heading) * (@length * shoul
 
 pub fn Dolphin.is_airborne(self) -> Bool { @at.y < 0 }
 
-pub fn Dolphin.is_facing(self, place: Vec2) -> Bool { @angle_to(place - @at).abs() < 0.7 }
-
 // Moves on by one step.
 pub fn Dolphin.swim(edit self, goal: Vec2, wanted_speed: F32) {
   if @is_airborne() { @fly() } else { @steer(goal, wanted_speed) }
@@ -43,6 +41,13 @@ pub fn Dolphin.swim(edit self, goal: Vec2, wanted_speed: F32) {
   // It rolls over once it has turned round, but not while it's going straight up or down.
   upright = if cos(@heading) > 0 { lean } else { pi - lean }
   @roll = mix(@roll, upright, smoothstep(0.2, 0.6, cos(@heading).abs()) * 0.06)
+}
+
+// Moves on by one step of a steep run at the surface. `way` is -1 to leap left, and 1 to leap
+// right.
+pub fn Dolphin.charge_upward(edit self, way: F32, speed: F32) {
+  slope = vec2(way * 0.4, -1)
+  @swim(@at + slope, if @angle_to(slope).abs() < 0.9 { speed } else { 2 })
 }
 
 fn Dolphin.steer(edit self, goal: Vec2, wanted_speed: F32) {

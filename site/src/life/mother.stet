@@ -6,14 +6,14 @@ import ../rules/game { Game }
 import ../rules/ring { Flick }
 import ./dolphin { Dolphin }
 
-// She goes through these in order, lap after lap. `escort` has the number of the ring to follow.
-type Plan = roam(to: Vec2) | breathe(at: Vec2, speed: F32) | dive | escort(Int)
+// In each lap she roams, comes up to breathe or leap, and dives. Then she escorts the ring that has
+// this number.
+type Plan = roam(to: Vec2) | breathe(at: Vec2) | leap(way: F32) | dive | escort(Int)
 
 // She drops any plan that has taken this long.
 const most_steps_for_a_plan = 600
 
 const bubbles_in_a_breath = 22
-const leaping_speed: F32 = 6.2
 
 // She sends a fresh ring after one whose pull has fallen to this.
 const tired_pull = 1500
@@ -33,24 +33,19 @@ pub fn Mother.new() -> Mother {
 pub fn Mother.step(edit self, edit game: Game, is_her_turn: Bool) {
   @steps += 1
   match @plan {
-    :roam(to) => {
-      @body.swim(to, 2.4)
-      if (to - @body.at).length() < 1.5 { @go_up(game) }
-    }
-    :breathe(at, speed) => {
-      @body.swim(at, if @body.is_facing(at) { speed } else { 2 })
-      if @body.at.y < 0.1 { @begin(:dive) }
-    }
+    :roam(to) => @roam(game, to)
+    :breathe(at) => @body.swim(at, 3)
+    :leap(way) => @body.charge_upward(way, 5.6)
     :dive => @dive(edit game, is_her_turn)
     :escort(number) => if is_her_turn { @escort(edit game, number) } else { @swim_off(game) }
   }
 
+  if @body.at.y < 0.1 { @begin(:dive) }
   if @steps > most_steps_for_a_plan { @swim_off(game) }
 }
 
-// Where she's about to leave the water, if she's on her way up for a leap.
-pub fn Mother.leaping_place(self) -> Vec2? {
-  if @plan is :breathe(at, speed) and speed == leaping_speed { at } else { none }
+pub fn Mother.leaping_way(self) -> F32? {
+  if @plan is :leap(way) { way } else { none }
 }
 
 fn Mother.begin(edit self, plan: Plan) { (@plan, @steps) = (plan, 0) }
@@ -61,12 +56,14 @@ fn Mother.swim_off(edit self, game: Game) {
   @begin(:roam(vec2(x, 5.5 + sin(game.time()) * 1.3)))
 }
 
-// She comes up short of the hoop, so that she goes down again near it.
-fn Mother.go_up(edit self, game: Game) {
+fn Mother.roam(edit self, game: Game, to: Vec2) {
+  @body.swim(to, 2.6)
+  if (to - @body.at).length() > 1.5 { return }
   if replace(edit @wants_to_leap, false) {
-    @begin(:breathe(vec2(@body.at.x * 0.55, -0.6), leaping_speed))
+    @begin(:leap(-to.x.sign()))
   } else {
-    @begin(:breathe(vec2(mix(game.hoop.at.x, @body.at.x, 0.3), -0.6), 3))
+    // She comes up short of the hoop, so that she goes down again near it.
+    @begin(:breathe(vec2(mix(game.hoop.at.x, @body.at.x, 0.3), -0.6)))
   }
 }
 

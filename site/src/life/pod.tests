@@ -45,3 +45,15 @@ test "the calf practices weaker rings than its mother's" {
   var pod = Pod(), game = Game(9.6, 1)
   expect run(edit pod, edit game, 60).count(it => it is :flicked(flick) and flick.pull < 3000) >= 5
 }
+
+test "the mother leaps clear of the water once a hoop is full" {
+  var pod = Pod(), game = Game(9.6, 1), highest: F32 = 0
+  _ = run(edit pod, edit game, 8)
+  expect game.pool.tally.score >= 30
+  for _ in 0..600 {
+    pod.step(edit game)
+    highest = min(highest, pod.mother.body.at.y)
+  }
+
+  expect highest < -1
+}

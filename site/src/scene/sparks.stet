@@ -51,7 +51,7 @@ pub fn Sparks.draw(self, edit pass: RenderPass, light: Light) {
     spark => Quad.stroke(
       spark.at - spark.velocity * 0.025,
       spark.at,
-      light.pixel + spark.life * 0.03,
+      light.pixel + spark.life * 0.012,
     ),
     (pixel, spark) => spark.color.with_alpha(
       smoothstep(0.5, 0.15, (pixel.uv - 0.5).length()) * min(spark.life * 3, 1.4)
