@@ -1,8 +1,9 @@
 import browser
+import ./hud
 import ./session
 
 view Page() {
-  <main>
+  <main class="dark">
     <canvas
       role="img"
       aria-label="A slice through a dolphin's pool. Hold still to blow bubbles, and drag to flick a ring that carries them down to the hoop."
@@ -14,6 +15,9 @@ view Page() {
     ></canvas>
     if session.has_gpu == false {
       <p class="no-gpu">"This pool needs a browser that has WebGPU."</p>
+    } else {
+      <hud.Scoreboard/>
+      <hud.Captions/>
     }
   </main>
 }

@@ -1,4 +1,4 @@
-import test_tabs { open_tab, wait }
+import test_tabs { BrowserTab, becomes_true, css, open_tab, wait }
 import ./viewing { color, colors_below, colors_beside, flick_down, look, open_pool, point }
 
 with test_tabs
@@ -81,4 +81,36 @@ test "the mother and her calf each have a dark back and a pale belly" {
     expect colors_below(tab, x, y - 0.3, 8).any(it => it.r > 25 and it.g < 110)
     expect colors_below(tab, x, y, 9).any(it => it.is_silver())
   }
+}
+
+fn advice(tab: BrowserTab) -> Text { tab.texts(css(".advice")).join("") }
+
+// The whole numbers in an element's text.
+fn numbers(tab: BrowserTab, selector: Str) -> List<Int> {
+  tab.texts(css(selector)).join("").split(' ').list().filter_map(word => word.to_int())
+}
+
+test "a viewer who follows the advice passes a cargo through the hoop, where it turns gold" {
+  set_time_limit(120s)
+  tab = open_pool()
+  expect advice(tab).starts_with("The dolphins are playing.")
+  expect tab.texts(css(".scoreboard p")) == ["0 scored", "Hoop 1: 0 of 30"]
+
+  flick_down(tab, 0, 2.4, hold: 1500ms)
+  wait(1s)
+  expect advice(tab).starts_with("The ring has the air.")
+  wait(1500ms)
+  expect advice(tab).starts_with("It's tiring!")
+  expect numbers(tab, ".ledger") is [blown, loose, held, surfaced]
+    and held >= 30
+    and blown == loose + held + surfaced
+
+  flick_down(tab, 0, 4.3)
+  expect becomes_true(5s, () => advice(tab) == "The hoop is full!")
+  expect tab.texts(css(".round")) == ["Hoop 1: 30 of 30"]
+  look(tab)
+  expect color(tab, 0, 7.76).is_gold()  // The nearest bead.
+
+  wait(3s)
+  expect numbers(tab, ".score")[0] >= 30 and tab.has_text(css(".round"), "Hoop 2: 0 of 45")
 }

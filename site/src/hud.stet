@@ -1,0 +1,33 @@
+// The words and numbers that lie over the picture.
+import ./coach
+import ./session
+
+pub view Scoreboard() {
+  live score = session.world.game.pool.tally.score
+  live hoop_number = session.world.game.round + 1
+  live goal = session.world.game.goal()
+  live filled = min(session.world.game.filled, @goal)
+
+  <header class="scoreboard glass">
+    <h1>"A Dolphin's Air Rings"</h1>
+    <p class="score"><strong>{@score.with_commas()}</strong>" scored"</p>
+    <p class="round">"Hoop {@hoop_number}: {@filled} of {@goal}"</p>
+    <progress aria-label="How full the hoop is" max={@goal} value={@filled}></progress>
+  </header>
+}
+
+pub view Captions() {
+  live advice = coach.advice(session.world.game, session.world.pod.is_playing())
+  live tally = session.world.game.pool.tally
+  live loose = session.world.game.pool.loose_units()
+  live held = session.world.game.pool.held_units()
+
+  <footer class="captions">
+    <p class="advice glass" class.urgent={@advice is :pass | :cheer} role="status">
+      {@advice.text}
+    </p>
+    <p class="ledger">
+      "{@tally.blown} blown = {@loose} loose + {@held} in rings + {@tally.surfaced.units()} surfaced"
+    </p>
+  </footer>
+}
