@@ -25,10 +25,17 @@ canvas, .scoreboard, .captions { -webkit-user-select: none; user-select: none; }
 .scoreboard strong { font-size: 22px; line-height: 1.2; color: var(--gold); }
 .scoreboard progress { grid-column: 1 / -1; width: 100%; height: 4px; --primary: var(--gold); }
 
+.tools { position: fixed; top: 12px; right: 12px; display: flex; padding: 3px; }
+.tools button { color: white; }
+
 .captions { inset: auto 12px 6px; display: grid; justify-items: center; gap: 3px; text-align: center; }
 .advice { padding: 5px 14px; font-size: 14px; }
 .advice.urgent { color: var(--gold); }
 .ledger { font-size: 12px; color: #cfe9f5; text-shadow: 0 0 4px #021326, 0 0 2px #021326; }
+
+@media (max-width: 420px) {
+  .tools { flex-direction: column; }
+}
 
 /* In a short window, the captions would otherwise cover the hoop. */
 @media (max-height: 480px) {

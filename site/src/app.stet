@@ -1,9 +1,10 @@
 import browser
+import ./controls
 import ./hud
 import ./session
 
 view Page() {
-  <main class="dark">
+  <main class="dark" on.keydown={controls.press_key(event)}>
     <canvas
       role="img"
       aria-label="A slice through a dolphin's pool. Hold still to blow bubbles, and drag to flick a ring that carries them down to the hoop."
@@ -17,6 +18,7 @@ view Page() {
       <p class="no-gpu">"This pool needs a browser that has WebGPU."</p>
     } else {
       <hud.Scoreboard/>
+      <controls.Toolbar/>
       <hud.Captions/>
     }
   </main>

@@ -114,3 +114,26 @@ test "a viewer who follows the advice passes a cargo through the hoop, where it 
   wait(3s)
   expect numbers(tab, ".score")[0] >= 30 and tab.has_text(css(".round"), "Hoop 2: 0 of 45")
 }
+
+test "the game can be won by keyboard, and started over" {
+  set_time_limit(120s)
+  tab = open_pool()
+  for key in ["left", "right", "a", "d", "b", "b", "f"] { tab.press(key) }
+  wait(3s)
+  for key in ["down", "down", "down", "down", "f"] { tab.press(key) }
+  expect becomes_true(5s, () => numbers(tab, ".score")[0] >= 16)
+
+  tab.click("Start over")
+  expect tab.texts(css(".scoreboard p")) == ["0 scored", "Hoop 1: 0 of 30"]
+  expect advice(tab).starts_with("Hold in the shallows")
+}
+
+test "the help opens and closes" {
+  set_time_limit(120s)
+  tab = open_pool()
+  tab.click("How to play")
+  tab.click("Playing by keyboard")
+  expect tab.is_visible("Flick a ring")
+  tab.click("Dive in")
+  expect not tab.is_visible("Flick a ring")
+}

@@ -5,16 +5,19 @@ import graphics
 import shading { Vec2, vec2 }
 import ./picture { Picture }
 import ./rules/basin { step_seconds }
+import ./tail { Order }
 import ./world { World }
 
 // The world keeps nothing on the GPU, so a game outlasts the loss of one.
-pub var world = World(1.6, Random.below(1_000_000))
+pub var world = World(1.6, new_seed())
 pub var has_gpu: Bool? = none
 
 var screen: HTMLCanvasElement? = none
 
 // There's one tail, so it follows only the pointer that was pressed last.
 var pointer_id: Int? = none
+
+fn new_seed() -> Int { Random.below(1_000_000) }
 
 pub fn show_on(canvas: HTMLCanvasElement) { @screen = canvas }
 
@@ -35,6 +38,10 @@ pub fn release(event: PointerEvent) {
 }
 
 pub fn cancel_press() { @world.cancel_press() }
+
+pub fn obey(order: Order) { @world.obey(order) }
+
+pub fn start_over() { @world.start_over(new_seed()) }
 
 fn in_window(event: PointerEvent) -> Vec2 {
   vec2(F32(event.x / max(event.width, 1.0)), F32(event.y / max(event.height, 1.0)))

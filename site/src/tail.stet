@@ -1,6 +1,6 @@
 // The viewer's tail. Holding it still blows bubbles, and a drag flicks a ring from where it began.
-import shading { Vec2, mix, smoothstep, vec2 }
-import ./rules/basin { floor_depth, step_seconds }
+import shading { Vec2, direction, mix, smoothstep, vec2 }
+import ./rules/basin { floor_depth, shallows, step_seconds }
 import ./rules/game { Game }
 import ./rules/ring { Flick }
 import ./rules/whirl { strongest_pull }
@@ -18,7 +18,15 @@ pub data Grip { anchor: Vec2, pointer: Vec2, steps: Size = 0 }
 // The latest flick, and how many seconds ago it was.
 pub data Stroke { flick: Flick, age: F32 = 0 }
 
-pub type Tail { pub readonly grip: Grip? = none, pub readonly stroke: Stroke? = none }
+// `aim` is the flick that has been lined up by keyboard.
+pub type Tail {
+  pub readonly grip: Grip? = none,
+  pub readonly aim: Flick? = none,
+  pub readonly stroke: Stroke? = none,
+}
+
+// What the keyboard can ask of the tail. A turn is in radians.
+pub type Order = move(Vec2) | turn(F32) | blow | flick
 
 pub fn Tail.new() -> Tail { Tail {} }
 
@@ -29,13 +37,15 @@ pub fn Grip.flick(self) -> Flick? {
 
   effort = mix(0.5, 1, smoothstep(shortest_drag, longest_drag, drag.length()))
   Flick {
-    at: vec2(@anchor.x, @anchor.y.clamp(0.8, floor_depth - 0.8)),
+    at: in_open_water(@anchor),
     heading: drag.normalize_or_zero(),
     pull: (effort * strongest_pull).to_int_clamped(0, strongest_pull),
   }
 }
 
-pub fn Tail.press(edit self, at: Vec2) { @grip = Grip { anchor: at, pointer: at } }
+fn in_open_water(at: Vec2) -> Vec2 { vec2(at.x, at.y.clamp(0.8, floor_depth - 0.8)) }
+
+pub fn Tail.press(edit self, at: Vec2) { (@grip, @aim) = (Grip { anchor: at, pointer: at }, none) }
 
 pub fn Tail.drag(edit self, to: Vec2) {
   if edit @grip is some(grip) { grip.pointer = to }
@@ -46,11 +56,32 @@ pub fn Tail.cancel(edit self) { @grip = none }
 pub fn Tail.release(edit self, edit game: Game) {
   grip = @grip.take() else return
   if grip.flick() is some(flick) {
-    game.flick(flick)
-    @stroke = Stroke { flick }
+    @flick(edit game, flick)
   } else if grip.steps < steps_to_hold {
-    for _ in 0..bubbles_in_a_tap { game.blow(grip.anchor) }
+    puff(edit game, grip.anchor)
   }
+}
+
+pub fn Tail.obey(edit self, edit game: Game, order: Order) {
+  var aim = @aim else Flick { at: vec2(0, shallows), heading: vec2(0, 1) }
+  match order {
+    :move(by) => aim.at = in_open_water(aim.at + by)
+    :turn(angle) => aim.heading = aim.heading.rotate(direction(angle))
+    :blow => puff(edit game, aim.at)
+    :flick => @flick(edit game, aim)
+  }
+
+  aim.at.x = aim.at.x.clamp(-game.half_width, game.half_width)
+  @aim = aim
+}
+
+fn Tail.flick(edit self, edit game: Game, flick: Flick) {
+  game.flick(flick)
+  @stroke = Stroke { flick }
+}
+
+fn puff(edit game: Game, at: Vec2) {
+  for _ in 0..bubbles_in_a_tap { game.blow(at) }
 }
 
 pub fn Tail.step(edit self, edit game: Game) {

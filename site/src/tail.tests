@@ -33,3 +33,10 @@ test "a canceled drag does nothing" {
   tail.release(edit game)
   expect game.pool.rings.is_empty() and game.pool.tally.blown == 0
 }
+
+test "keys move and turn the aim, which stays in the pool" {
+  var tail = Tail(), game = Game(9, 1)
+  for order in [Order.move(vec2(50, 50)), :turn(1.5708), :flick] { tail.obey(edit game, order) }
+  expect (game.pool.rings[0].center() - vec2(9, 8.2)).length() < 0.001
+  expect (game.pool.rings[0].heading() - vec2(-1, 0)).length() < 0.001
+}

@@ -5,7 +5,7 @@ import ./life/shoal { Shoal }
 import ./rules/game { Game }
 import ./scene/framing
 import ./scene/splashes { Splashes }
-import ./tail { Tail }
+import ./tail { Order, Tail }
 
 pub type World {
   pub readonly camera: Camera2d,
@@ -39,6 +39,17 @@ pub fn World.drag(edit self, uv: Vec2) { @tail.drag(framing.to_pool(@camera, uv)
 pub fn World.release(edit self) { @tail.release(edit @game) }
 
 pub fn World.cancel_press(edit self) { @tail.cancel() }
+
+pub fn World.obey(edit self, order: Order) {
+  @tail.obey(edit @game, order)
+  @pod.make_way()
+}
+
+// Begins a new game, in which the viewer goes first.
+pub fn World.start_over(edit self, seed: Int) {
+  self = World(@camera.size.x / @camera.size.y, seed)
+  @pod.make_way()
+}
 
 pub fn World.step(edit self) {
   if @tail.grip is not none { @pod.make_way() }

@@ -4,7 +4,7 @@ import graphics { RenderPass }
 import shading { Quad, Rgb, Vec2, exp, fract, rgb, saturate, smoothstep, vec2 }
 import ../rules/ring { Flick, span }
 import ../rules/whirl { strongest_pull }
-import ../tail { Tail }
+import ../tail { Stroke, Tail }
 import ./light { Light }
 import ./shapes { glow }
 
@@ -28,13 +28,17 @@ pub fn draw(edit pass: RenderPass, tail: Tail, light: Light) {
 }
 
 fn pose_of(tail: Tail) -> Pose? {
-  if tail.grip is some(grip) and grip.flick() is some(Flick { at, heading, pull }) {
-    effort = F32(pull) / strongest_pull
-    return Pose { at, heading, back: effort * 0.55, carry: effort * longest_carry }
-  }
+  if tail.grip?.flick() is some(flick) { return drawn_back(flick) }
+  if tail.stroke is some(stroke) and stroke.age < stroke_seconds { return snapping(stroke) }
+  tail.aim.map(drawn_back)
+}
 
-  stroke = try tail.stroke
-  if stroke.age > stroke_seconds { return none }
+fn drawn_back(flick: Flick) -> Pose {
+  effort = F32(flick.pull) / strongest_pull
+  Pose { at: flick.at, heading: flick.heading, back: effort * 0.55, carry: effort * longest_carry }
+}
+
+fn snapping(stroke: Stroke) -> Pose {
   Pose {
     at: stroke.flick.at,
     heading: stroke.flick.heading,

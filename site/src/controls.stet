@@ -1,0 +1,64 @@
+// The buttons, the keys, and the help that lists them.
+import icons { Icon }
+import shading { vec2 }
+import widgets/dialog
+import widgets/shortcuts { Command }
+import widgets/tooltips
+import ./session
+import ./tail { Order }
+
+const commands: List<Command<Order>> = [
+  Command { id: :blow, label: "Blow bubbles", keys: "b" },
+  Command { id: :flick, label: "Flick a ring", keys: "f" },
+  Command { id: :move(vec2(-0.5, 0)), label: "Move left", keys: "left" },
+  Command { id: :move(vec2(0.5, 0)), label: "Move right", keys: "right" },
+  Command { id: :move(vec2(0, -0.5)), label: "Move up", keys: "up" },
+  Command { id: :move(vec2(0, 0.5)), label: "Move down", keys: "down" },
+  Command { id: :turn(0.26), label: "Turn clockwise", keys: "a" },
+  Command { id: :turn(-0.26), label: "Turn counterclockwise", keys: "d" },
+]
+
+var listener = shortcuts.Listener()
+
+pub fn press_key(event: KeyEvent) {
+  order = @listener.press(event, commands) else return
+
+  // A key that's held down would otherwise pile rings on top of each other.
+  if not (event.repeat and order is :flick) { session.obey(order) }
+}
+
+pub view Toolbar() {
+  var shows_help = false
+
+  <div class="tools glass">
+    <Tool label="Start over" icon={icons.rotate_ccw} on.click={session.start_over()}/>
+    <Tool label="How to play" icon={icons.circle_question_mark} on.click={@shows_help = true}/>
+  </div>
+  <tooltips.Tooltips/>
+  if @shows_help { <Help on.close={@shows_help = false}/> }
+}
+
+view Tool(label: Str, icon: icons.Drawing, ...button) {
+  <button class="ghost icon" aria-label={label} data-tip={label} ...><Icon name={icon}/></button>
+}
+
+view Help(on.close) {
+  <dialog.Dialog aria-label="Instructions" on.close={on.close()}>
+    <h2>"Take the air down through the hoop"</h2>
+    <ol>
+      <li>
+        "Hold still to blow bubbles, or find some above a jar. New air is only in the shallows."
+      </li>
+      <li>"Drag and let go to flick a ring. Its two whirls gather the bubbles and carry them."</li>
+      <li>
+        "A ring fades, and drops a large cargo sooner. Flick a fresh one on top of it to take over."
+      </li>
+      <li>"Each unit of air that goes down through the hoop scores once, and turns gold."</li>
+    </ol>
+    <details>
+      <summary>"Playing by keyboard"</summary>
+      <shortcuts.Sheet commands={commands}/>
+    </details>
+    <footer><button class="primary" on.click={on.close()}>"Dive in"</button></footer>
+  </dialog.Dialog>
+}
