@@ -137,3 +137,12 @@ test "the help opens and closes" {
   tab.click("Dive in")
   expect not tab.is_visible("Flick a ring")
 }
+
+test "sound is off at first, and the dolphins play on once it's turned on" {
+  set_time_limit(120s)
+  tab = open_pool()
+  expect tab.attribute("Sound", "aria-pressed") == "false"
+  tab.click("Sound")
+  expect tab.attribute("Sound", "aria-pressed") == "true"
+  expect becomes_true(12s, () => tab.has_text(css(".round"), "Hoop 2"))
+}

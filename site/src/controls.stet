@@ -5,6 +5,7 @@ import widgets/dialog
 import widgets/shortcuts { Command }
 import widgets/tooltips
 import ./session
+import ./sound
 import ./tail { Order }
 
 const commands: List<Command<Order>> = [
@@ -31,6 +32,12 @@ pub view Toolbar() {
   var shows_help = false
 
   <div class="tools glass">
+    <Tool
+      label="Sound"
+      icon={if sound.is_on { icons.volume_2 } else { icons.volume_x }}
+      aria-pressed={sound.is_on}
+      on.click={sound.toggle()}
+    />
     <Tool label="Start over" icon={icons.rotate_ccw} on.click={session.start_over()}/>
     <Tool label="How to play" icon={icons.circle_question_mark} on.click={@shows_help = true}/>
   </div>

@@ -5,6 +5,7 @@ import graphics
 import shading { Vec2, vec2 }
 import ./picture { Picture }
 import ./rules/basin { step_seconds }
+import ./sound
 import ./tail { Order }
 import ./world { World }
 
@@ -75,7 +76,7 @@ task play {
     last_frame = now
     @world.resize(fit(canvas))
     while unspent >= step_seconds {
-      @world.step()
+      for happened in @world.step() { sound.answer(happened) }
       picture.step(@world)
       unspent -= step_seconds
     }

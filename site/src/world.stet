@@ -2,6 +2,7 @@
 import shading { Camera2d, Vec2 }
 import ./life/pod { Pod }
 import ./life/shoal { Shoal }
+import ./rules/event { Event }
 import ./rules/game { Game }
 import ./scene/framing
 import ./scene/splashes { Splashes }
@@ -51,15 +52,18 @@ pub fn World.start_over(edit self, seed: Int) {
   @pod.make_way()
 }
 
-pub fn World.step(edit self) {
+// Moves on by one step, and returns what happened in it.
+pub fn World.step(edit self) -> List<Event> {
   if @tail.grip is not none { @pod.make_way() }
   @tail.step(edit @game)
   @pod.step(edit @game)
-  for event in @game.step() {
+  events = @game.step()
+  for event in events {
     if event is :filled(_) { @pod.celebrate() }
     @splashes.answer(event)
   }
 
   @shoal.step(@game, @pod.bodies().map(body => body.beak()))
   @splashes.step(@pod.bodies())
+  events
 }
