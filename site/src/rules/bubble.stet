@@ -2,7 +2,7 @@
 import shading { Vec2 }
 import ./air { Air }
 
-pub data Bubble { air: Air, at: Vec2, velocity: Vec2 = Vec2.zero(), age: F32 = 0 }
+pub data Bubble { air: Air, at: Vec2, age: F32 = 0 }
 
 // A bubble's area in the slice is in proportion to its air.
 pub fn radius_of(air: Air) -> F32 { 0.05 * F32(air.units()).sqrt() }

@@ -71,7 +71,7 @@ pub fn Pool.move_bubble(edit self, index: Size, velocity: Vec2, seconds: F32, ho
   edit bubble = @bubbles[index]
   to = bubble.at + velocity * seconds
   points = if hoop.is_crossed(bubble.at, to) { bubble.air.score() } else { 0 }
-  (bubble.at, bubble.velocity) = (to, velocity)
+  bubble.at = to
   bubble.age += seconds
   @tally.score += points
   points
@@ -89,7 +89,6 @@ pub fn Pool.merge(edit self, earlier: Size, later: Size) {
   bubble.air.add(joining.air)
   share = F32(joining.air.units()) / F32(bubble.air.units())
   bubble.at = bubble.at.mix(joining.at, share)
-  bubble.velocity = bubble.velocity.mix(joining.velocity, share)
 }
 
 // Breaks a bubble into halves, and moves them by `apart` in opposite directions.
@@ -100,8 +99,8 @@ pub fn Pool.split(edit self, index: Size, apart: Vec2) {
   if whole.air.units() < 2 { return }
   var rest = whole.air
   half = rest.split_off(whole.air.units() / 2)
-  @bubbles[index] = Bubble { air: rest, at: whole.at - apart, velocity: whole.velocity }
-  @bubbles.push(Bubble { air: half, at: whole.at + apart, velocity: whole.velocity })
+  @bubbles[index] = Bubble { air: rest, at: whole.at - apart }
+  @bubbles.push(Bubble { air: half, at: whole.at + apart })
 }
 
 // This is the only way that air leaves the pool. The last bubble in the list takes its position.
