@@ -1,5 +1,5 @@
 // How a dolphin's body moves. Where it chooses to go is in pod.stet.
-import math { pi }
+import math { pi, tau }
 import shading { Vec2, cos, direction, mix, sin, smoothstep, vec2 }
 import ../rules/basin { floor_depth, step_seconds }
 
@@ -36,7 +36,8 @@ pub fn Dolphin.swim(edit self, goal: Vec2, wanted_speed: F32) {
   if @is_airborne() { @fly() } else { @steer(goal, wanted_speed) }
   @at += @velocity() * step_seconds
   @at.y = min(@at.y, floor_depth - 0.5)
-  @beat += (2.6 + @speed * 1.3) * step_seconds
+  @beat = (@beat + (2.6 + @speed * 1.3) * step_seconds).floor_mod(tau)
+  @heading = @heading.floor_mod(tau)
 
   // It rolls over once it has turned round, but not while it's going straight up or down.
   upright = if cos(@heading) > 0 { lean } else { pi - lean }

@@ -32,7 +32,9 @@ pub fn Game.new(half_width: F32, seed: Int) -> Game {
   Game { half_width, hoop: course.hoop_for(0, 0, half_width), rng: random.new(seed) }
 }
 
-pub fn Game.time(self) -> F32 { F32(@steps) * step_seconds }
+// The seconds that have passed. They start again every 110 minutes, before an F32 gets too coarse
+// to move things smoothly.
+pub fn Game.time(self) -> F32 { F32(@steps % (110 * 60 * 60)) * step_seconds }
 
 pub fn Game.goal(self) -> Int { course.goal(@round) }
 
