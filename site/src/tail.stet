@@ -51,7 +51,7 @@ pub fn Tail.drag(edit self, to: Vec2) {
   if edit @grip is some(grip) { grip.pointer = to }
 }
 
-pub fn Tail.cancel(edit self) { @grip = none }
+pub fn Tail.cancel(edit self) { (@grip, @aim) = (none, none) }
 
 pub fn Tail.release(edit self, edit game: Game) {
   grip = @grip.take() else return

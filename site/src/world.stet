@@ -55,6 +55,7 @@ pub fn World.start_over(edit self, seed: Int) {
 // Moves on by one step, and returns what happened in it.
 pub fn World.step(edit self) -> List<Event> {
   if @tail.grip is not none { @pod.make_way() }
+  if @pod.is_playing() { @tail.cancel() }
   @tail.step(edit @game)
   @pod.step(edit @game)
   events = @game.step()
