@@ -23,10 +23,17 @@ canvas, .scoreboard, .captions { -webkit-user-select: none; user-select: none; }
 }
 .scoreboard h1 { grid-column: 1 / -1; font: italic 16px/1.3 Georgia, serif; letter-spacing: 0.02em; }
 .scoreboard strong { font-size: 22px; line-height: 1.2; color: var(--gold); }
-.scoreboard progress { grid-column: 1 / -1; width: 100%; height: 4px; --primary: var(--gold); }
+.scoreboard progress { grid-column: 1 / -1; width: 100%; height: 4px; background: #fff4; }
+.scoreboard progress::-webkit-progress-value { background: var(--gold); }
+.scoreboard progress::-moz-progress-bar { background: var(--gold); }
+.scoreboard progress::-webkit-progress-bar { background: none; }
 
 .tools { position: fixed; top: 12px; right: 12px; display: flex; padding: 3px; }
 .tools button { color: white; }
+
+dialog { background: #07294a; border-color: #1c5580; --border: #1c5580; }
+dialog h2 { font: italic 20px/1.3 Georgia, serif; color: var(--gold); }
+dialog li + li { margin-top: 6px; }
 
 .captions { inset: auto 12px 6px; display: grid; justify-items: center; gap: 3px; text-align: center; }
 .advice { padding: 5px 14px; font-size: 14px; }

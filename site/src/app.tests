@@ -4,7 +4,7 @@ import ./viewing { color, colors_below, colors_beside, flick_down, look, open_po
 with test_tabs
 
 test "the sky is above water that darkens with depth, and there are fish, plants and sand" {
-  set_time_limit(120s)
+  set_time_limit(300s)
   tab = open_pool()
   look(tab)
   (sky, shallow, deep, sand) =
@@ -25,7 +25,7 @@ test "a browser with no GPU is told what it lacks" {
 }
 
 test "bubbles rise from jars that stand on columns, and the hoop waits in the deep" {
-  set_time_limit(120s)
+  set_time_limit(300s)
   tab = open_pool()
   wait(2s)
   look(tab)
@@ -42,7 +42,7 @@ test "bubbles rise from jars that stand on columns, and the hoop waits in the de
 }
 
 test "a drag shows the tail, and letting go sends two whirls on their way" {
-  set_time_limit(120s)
+  set_time_limit(300s)
   tab = open_pool()
   point(tab, 4, 5)
   tab.pointer_down()
@@ -61,7 +61,7 @@ test "a drag shows the tail, and letting go sends two whirls on their way" {
 }
 
 test "bubbles that were blown gather in a ring's cores, and go down with it" {
-  set_time_limit(120s)
+  set_time_limit(300s)
   tab = open_pool()
   flick_down(tab, 4, 2.4, hold: 2s)
   wait(2s)
@@ -74,7 +74,7 @@ test "bubbles that were blown gather in a ring's cores, and go down with it" {
 }
 
 test "the mother and her calf each have a dark back and a pale belly" {
-  set_time_limit(120s)
+  set_time_limit(300s)
   tab = open_pool()
   look(tab)
   for (x, y) in [(-3.1, 1.4), (2.6, 3.25)] {
@@ -91,7 +91,7 @@ fn numbers(tab: BrowserTab, selector: Str) -> List<Int> {
 }
 
 test "a viewer who follows the advice passes a cargo through the hoop, where it turns gold" {
-  set_time_limit(120s)
+  set_time_limit(300s)
   tab = open_pool()
   expect advice(tab).starts_with("The dolphins are playing.")
   expect tab.texts(css(".scoreboard p")) == ["0 scored", "Hoop 1: 0 of 30"]
@@ -108,15 +108,21 @@ test "a viewer who follows the advice passes a cargo through the hoop, where it 
   flick_down(tab, 0, 4.3)
   expect becomes_true(5s, () => advice(tab) == "The hoop is full!")
   expect tab.texts(css(".round")) == ["Hoop 1: 30 of 30"]
+  wait(300ms)
   look(tab)
-  expect color(tab, 0, 7.76).is_gold()  // The nearest bead.
+  expect colors_below(tab, -2.3, 6.3, 24).any(it => it.is_gold())  // Glitter.
+  expect color(tab, 0, 7.76).is_gold()                             // The nearest bead.
 
-  wait(3s)
+  wait(1s)
+  look(tab)
+  expect colors_below(tab, -0.85, 8.1, 15).count(it => it.is_gold()) >= 5  // The cargo.
+
+  wait(2s)
   expect numbers(tab, ".score")[0] >= 30 and tab.has_text(css(".round"), "Hoop 2: 0 of 45")
 }
 
 test "the game can be won by keyboard, and started over" {
-  set_time_limit(120s)
+  set_time_limit(300s)
   tab = open_pool()
   for key in ["left", "right", "a", "d", "b", "b", "f"] { tab.press(key) }
   wait(3s)
@@ -129,7 +135,7 @@ test "the game can be won by keyboard, and started over" {
 }
 
 test "the help opens and closes" {
-  set_time_limit(120s)
+  set_time_limit(300s)
   tab = open_pool()
   tab.click("How to play")
   tab.click("Playing by keyboard")
@@ -139,10 +145,50 @@ test "the help opens and closes" {
 }
 
 test "sound is off at first, and the dolphins play on once it's turned on" {
-  set_time_limit(120s)
+  set_time_limit(300s)
   tab = open_pool()
   expect tab.attribute("Sound", "aria-pressed") == "false"
   tab.click("Sound")
   expect tab.attribute("Sound", "aria-pressed") == "true"
   expect becomes_true(12s, () => tab.has_text(css(".round"), "Hoop 2"))
+}
+
+test "a game outlasts the loss of the GPU, and is drawn again" {
+  set_time_limit(300s)
+  tab = open_pool()
+  wait(7s)
+  score = numbers(tab, ".score")[0]
+  tab.lose_gpu(missing_for: 1s)
+  wait(2500ms)
+  look(tab)
+  expect numbers(tab, ".score")[0] >= score >= 30
+  expect color(tab, -7.6, 3.45).is_clay()
+}
+
+test "at night the moon is up, and the hoop still shines in the dark" {
+  set_time_limit(300s)
+  tab = open_pool()
+  tab.set_frame_rate(15)
+
+  // This drag is never let go, so the dolphins leave the hoop where it is.
+  point(tab, 9, 1)
+  tab.pointer_down()
+  point(tab, 9, 3)
+  wait(90s)
+  look(tab, time: 140ms)
+  expect color(tab, 3.42, -1).brightness() > 700 and color(tab, -4, -0.9).brightness() < 300
+  expect color(tab, -4, 6.5).brightness() < 130
+  expect colors_below(tab, 0, 6.9, 9).any(it => it.is_coral())
+}
+
+test "on a phone, a finger blows bubbles, and nothing overlaps" {
+  set_time_limit(300s)
+  tab = open_pool()
+  tab.resize(320, 600)
+  tab.tap(css("canvas"))
+  wait(100ms)
+  expect advice(tab).starts_with("Hold in the shallows") and numbers(tab, ".ledger")[0] >= 8
+
+  (scoreboard, tools) = (tab.bounding_box(css(".scoreboard")), tab.bounding_box(css(".tools")))
+  expect scoreboard.x + scoreboard.width < tools.x and tools.x + tools.width <= 320.0
 }

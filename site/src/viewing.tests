@@ -12,6 +12,7 @@ pub fn Color.brightness(self) -> Int { @r + @g + @b }
 pub fn open_pool() -> BrowserTab {
   tab = open_blank_tab()
   tab.add_gpu()
+  tab.add_touch_screen()
   tab.resize(576, 360)
   tab.visit("/")
   tab.set_gpu_drawing(false)
