@@ -35,7 +35,8 @@ pub fn Whirl.room(self) -> Size { capacity(@pull) - @cargo.units() }
 pub fn Whirl.gather(edit self, edit air: Air) {
   claim @cargo.silver + air.silver == old (@cargo.silver + air.silver)
   claim @cargo.gold + air.gold == old (@cargo.gold + air.gold)
-  claim air.is_empty() or @room() == 0
+  claim @pull == old @pull
+  claim air.is_empty() or @cargo.units() == capacity(@pull)
 
   @cargo.add(air.split_off(@room()))
 }
@@ -45,7 +46,7 @@ pub fn Whirl.fade(edit self, loss: Size) -> Air {
   claim @pull == max(old @pull - loss, 0)
   claim @cargo.silver + result.silver == old @cargo.silver
   claim @cargo.gold + result.gold == old @cargo.gold
-  claim result.is_empty() or @room() == 0
+  claim result.is_empty() or @cargo.units() == capacity(@pull)
 
   pull = max(@pull - loss, 0)
   escaped = @cargo.split_off(max(@cargo.units() - capacity(pull), 0))
