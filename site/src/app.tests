@@ -56,6 +56,9 @@ test "a drag shows the tail, and letting go sends two whirls on their way" {
   expect not color(tab, 4.25, 4.9).is_silver()
   for x in [3.25, 4.75] { expect colors_below(tab, x, 5.9, 20).any(it => it.is_pink()) }
 
+  // Each spiral has a white-hot center.
+  for x in [3.25, 4.75] { expect color(tab, x, 6.2).brightness() > 700 }
+
   // The ring pushes an arc of dye ahead of it.
   expect colors_below(tab, 4, 7.3, 18).any(it => it.r > 90 and it.b > it.g + 30)
 }
@@ -70,7 +73,16 @@ test "bubbles that were blown gather in a ring's cores, and go down with it" {
     expect colors_below(tab, x, 3.8, 30).count(it => it.is_silver()) >= 8
   }
 
-  expect colors_below(tab, 4, 3.8, 30).any(it => it.is_silver())
+  // Each cargo is a solid disc, and the two halves of the ring's tube have water between them.
+  for x in [2.9, 4.5] {
+    expect colors_beside(tab, x, 4.3, 12).all(it => it.is_silver() and it.g > it.r)
+  }
+
+  for y in [4.01, 4.61] {
+    expect color(tab, 4, y).is_silver() and color(tab, 4, y).g > 170
+  }
+
+  expect not color(tab, 4, 4.3).is_silver()
 }
 
 test "the mother and her calf each have a dark back and a pale belly" {
