@@ -74,7 +74,7 @@ test "bubbles that were blown gather in a ring's cores, and go down with it" {
   }
 
   // Each cargo is a solid disc, and the two halves of the ring's tube have water between them.
-  for x in [2.9, 4.5] {
+  for x in [2.95, 4.55] {
     expect colors_beside(tab, x, 4.3, 12).all(it => it.is_silver() and it.g > it.r)
   }
 
