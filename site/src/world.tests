@@ -19,3 +19,17 @@ test "the keyboard's aim is put away when the dolphins take their turn" {
   run(edit world, 2)
   expect world.pod.is_playing() and world.tail.aim is none
 }
+
+// Keys pile up like this while the page has no GPU, and so takes no steps.
+test "no pile of rings drives a bubble into the floor" {
+  var world = World(1.6, 1)
+  for _ in 0..each(1, 4, 30) {
+    world.obey(:blow)
+    world.obey(:flick)
+  }
+
+  for _ in 0..300 {
+    _ = world.step()
+    for loose in world.game.pool.bubbles { expect loose.at.y <= 9 }
+  }
+}

@@ -2,6 +2,7 @@
 // surface, but can change a Pool only through these methods, so its rules hold whatever they do.
 import shading { Vec2 }
 import ./air { Air }
+import ./basin { above_floor, floor_depth }
 import ./bubble { Bubble }
 import ./hoop { Hoop }
 import ./ring { Flick, Ring, Side }
@@ -22,6 +23,8 @@ pub type Pool {
   claim @tally.blown == all_silver(@bubbles, @rings, @tally) + all_gold(@bubbles, @rings, @tally)
   // There's one point for each gold unit, so no unit has scored twice.
   claim @tally.score == all_gold(@bubbles, @rings, @tally)
+  // No loose bubble is ever below the floor.
+  claim every loose in @bubbles { not loose.at.y > floor_depth }
 
 spec fn all_silver(bubbles: [Bubble], rings: [Ring], tally: Tally) -> Int {
   bubbles.sum(bubble => bubble.air.silver)
@@ -56,7 +59,7 @@ pub fn Pool.blow(edit self, units: Size, at: Vec2) {
   claim @tally.blown == old @tally.blown + units
 
   if units == 0 { return }
-  @bubbles.push(Bubble { air: Air { silver: units }, at })
+  @bubbles.push(Bubble { air: Air { silver: units }, at: above_floor(at) })
   @tally.blown += units
 }
 
@@ -69,7 +72,7 @@ pub fn Pool.move_bubble(edit self, index: Size, velocity: Vec2, seconds: F32, ho
   claim @tally == Tally { ..old @tally, score: @tally.score }
 
   edit bubble = @bubbles[index]
-  to = bubble.at + velocity * seconds
+  to = above_floor(bubble.at + velocity * seconds)
   points = if hoop.is_crossed(bubble.at, to) { bubble.air.score() } else { 0 }
   bubble.at = to
   bubble.age += seconds
@@ -88,7 +91,7 @@ pub fn Pool.merge(edit self, earlier: Size, later: Size) {
   edit bubble = @bubbles[earlier]
   bubble.air.add(joining.air)
   share = F32(joining.air.units()) / F32(bubble.air.units())
-  bubble.at = bubble.at.mix(joining.at, share)
+  bubble.at = above_floor(bubble.at.mix(joining.at, share))
 }
 
 // Breaks a bubble into halves, and moves them by `apart` in opposite directions.
@@ -99,8 +102,8 @@ pub fn Pool.split(edit self, index: Size, apart: Vec2) {
   if whole.air.units() < 2 { return }
   var rest = whole.air
   half = rest.split_off(whole.air.units() / 2)
-  @bubbles[index] = Bubble { air: rest, at: whole.at - apart }
-  @bubbles.push(Bubble { air: half, at: whole.at + apart })
+  @bubbles[index] = Bubble { air: rest, at: above_floor(whole.at - apart) }
+  @bubbles.push(Bubble { air: half, at: above_floor(whole.at + apart) })
 }
 
 // This is the only way that air leaves the pool. The last bubble in the list takes its position.
@@ -149,7 +152,7 @@ pub fn Pool.release(edit self, id: WhirlId) {
 
   edit whirl = @rings[id.ring].whirls[id.side]
   air = whirl.let_go()
-  if not air.is_empty() { @bubbles.push(Bubble { air, at: whirl.at }) }
+  if not air.is_empty() { @bubbles.push(Bubble { air, at: above_floor(whirl.at) }) }
 }
 
 // Weakens a whirl. Any air that it can no longer hold pinches off the top of its cargo.
@@ -158,7 +161,7 @@ pub fn Pool.fade(edit self, id: WhirlId, loss: Size) {
 
   edit whirl = @rings[id.ring].whirls[id.side]
   air = whirl.fade(loss)
-  at = whirl.at - shading.vec2(0, bubble.radius_of(whirl.cargo))
+  at = above_floor(whirl.at - shading.vec2(0, bubble.radius_of(whirl.cargo)))
   if not air.is_empty() { @bubbles.push(Bubble { air, at }) }
 }
 

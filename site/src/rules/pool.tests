@@ -61,3 +61,10 @@ test "a ring goes once both of its whirls are spent" {
 
   expect pool.rings.is_empty()
 }
+
+test "a bubble that's driven at the floor slides along it" {
+  var pool = Pool()
+  pool.blow(6, vec2(0, 8))
+  _ = pool.move_bubble(0, vec2(2, 5), 1, deep_hoop)
+  expect pool.bubbles[0].at == vec2(2, 9)
+}
