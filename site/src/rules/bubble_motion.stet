@@ -27,11 +27,12 @@ pub fn step(edit pool: Pool, hoop: Hoop, edit events: List<Event>) {
       pool.surface(index)
       events.push(:surfaced(bubble.at, bubble.air))
     } else if bubble.air.units() > largest_stable and bubble.age > seconds_to_break {
-      pool.split(index, vec2(1, 0.3) * bubble.radius())
+      apart = vec2(1, 0.3) * bubble.radius()
+      if not hoop.lies_between(bubble.at - apart, bubble.at + apart) { pool.split(index, apart) }
     }
   }
 
-  merge_touching(edit pool)
+  merge_touching(edit pool, hoop)
 }
 
 fn velocity_of(bubble: Bubble, pool: Pool, eddies: [Eddy]) -> Vec2 {
@@ -44,14 +45,17 @@ fn velocity_of(bubble: Bubble, pool: Pool, eddies: [Eddy]) -> Vec2 {
     + (gathering.draw_at(pool, bubble.at) else Vec2.zero())
 }
 
-fn merge_touching(edit pool: Pool) {
+fn merge_touching(edit pool: Pool, hoop: Hoop) {
   for later in reverse 0..pool.bubbles.size {
     bubble = pool.bubbles[later]
-    earlier = pool.bubbles[..later].find_where(other => can_merge(bubble, other)) else continue
+    earlier =
+      pool.bubbles[..later].find_where(other => can_merge(bubble, other, hoop)) else continue
     pool.merge(earlier, later)
   }
 }
 
-fn can_merge(a: Bubble, b: Bubble) -> Bool {
-  min(a.age, b.age) > seconds_to_settle and (a.at - b.at).length() < (a.radius() + b.radius()) * 0.7
+fn can_merge(a: Bubble, b: Bubble, hoop: Hoop) -> Bool {
+  min(a.age, b.age) > seconds_to_settle
+    and (a.at - b.at).length() < (a.radius() + b.radius()) * 0.7
+    and not hoop.lies_between(a.at, b.at)
 }

@@ -2,6 +2,7 @@
 import shading { Vec2 }
 import ./bubble { Bubble, radius_of }
 import ./event { Event }
+import ./hoop { Hoop }
 import ./pool { Pool, WhirlId }
 import ./whirl { Whirl, meters_a_second }
 
@@ -12,7 +13,7 @@ const reach: F32 = 1.25
 const passing_distance: F32 = 0.8
 const passing_margin = 150
 
-pub fn step(edit pool: Pool, edit events: List<Event>) {
+pub fn step(edit pool: Pool, hoop: Hoop, edit events: List<Event>) {
   for index in 0..pool.rings.size {
     for side in 0..=1 {
       pass_on(edit pool, WhirlId { ring: index, side }, edit events)
@@ -21,7 +22,7 @@ pub fn step(edit pool: Pool, edit events: List<Event>) {
 
   for index in reverse 0..pool.bubbles.size {
     id = strongest_near(pool, pool.bubbles[index].at) else continue
-    if touches_core(pool.bubbles[index], pool.whirl(id)) { pool.feed(id, index) }
+    if can_catch(pool.whirl(id), pool.bubbles[index], hoop) { pool.feed(id, index) }
   }
 }
 
@@ -46,8 +47,9 @@ fn strongest_near(pool: Pool, at: Vec2) -> WhirlId? {
   strongest
 }
 
-fn touches_core(bubble: Bubble, whirl: Whirl) -> Bool {
+fn can_catch(whirl: Whirl, bubble: Bubble, hoop: Hoop) -> Bool {
   (bubble.at - whirl.at).length() < radius_of(whirl.cargo) + 0.08
+    and not hoop.lies_between(bubble.at, whirl.at)
 }
 
 // A cargo isn't handed over at once. It comes loose, and has to spiral across to its new whirl.

@@ -8,3 +8,7 @@ pub data Hoop { at: Vec2, radius: F32 }
 pub fn Hoop.is_crossed(self, from: Vec2, to: Vec2) -> Bool {
   from.y < @at.y <= to.y and (to.x - @at.x).abs() < @radius
 }
+
+// Whether one place is above the hoop's level and the other isn't. Only a move scores, so air waits
+// to merge, split or be caught if that would make it jump from one to the other.
+pub fn Hoop.lies_between(self, a: Vec2, b: Vec2) -> Bool { (a.y < @at.y) != (b.y < @at.y) }

@@ -12,5 +12,5 @@ pub fn step(edit pool: Pool, hoop: Hoop, edit events: List<Event>) {
 
   ring_motion.step(edit pool, hoop, edit events)
   bubble_motion.step(edit pool, hoop, edit events)
-  gathering.step(edit pool, edit events)
+  gathering.step(edit pool, hoop, edit events)
 }

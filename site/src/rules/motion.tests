@@ -1,3 +1,4 @@
+import random
 import shading { vec2 }
 import ./air { Air }
 import ./ring { Flick }
@@ -67,4 +68,24 @@ test "a bubble floats out of a whirl that pulls less than it rises" {
   pool.blow(1, pool.rings[0].whirls[0].at)
   _ = run(edit pool, 180)
   expect pool.held_units() == 0 and pool.bubbles[0].at.y < pool.rings[0].center().y - 1
+}
+
+// Five rings chase 90 units down, at a hoop that's too wide for any air to go round.
+test "in busy play, no air gets below the hoop without scoring" {
+  wide_hoop = Hoop { at: vec2(0, 7.4), radius: 1000 }
+  var pool = Pool(), events = List<Event>(), rng = random.new(each(0..100))
+  for k in 0..30 { pool.blow(3, vec2(F32(k) * 0.03 - 0.45, 2.5)) }
+  for k in 0..5 {
+    (x, y) = rng.float32_pair()
+    pool.flick(Flick { at: vec2(x * 1.5 - 0.75, min(1.7 + F32(k) * 1.6, 5.7) + y), heading: down })
+    for _ in 0..100 + rng.below(150) {
+      step(edit pool, wide_hoop, edit events)
+      expect pool.bubbles.all(loose => loose.at.y < 7.4 or loose.air.silver == 0)
+      for carrier in pool.rings {
+        expect carrier.whirls.all(core => core.at.y < 7.4 or core.cargo.silver == 0)
+      }
+    }
+  }
+
+  expect pool.tally.score > 0
 }
