@@ -1,7 +1,16 @@
 import browser
 import ./controls
 import ./hud
+import ./rules/game { Game }
+import ./rules/pool { Pool }
 import ./session
+import ./world { World }
+
+// Once the page has loaded, only Start over begins a new game.
+claim never uses Pool.new except [Game.new]
+claim never uses Game.new except [World.new]
+claim never uses World.new except [session.first_world, World.start_over]
+claim never uses World.start_over except [controls.StartOver]
 
 view Page() {
   <main class="dark" on.keydown={controls.press_key(event)}>

@@ -38,11 +38,15 @@ pub view Toolbar() {
       aria-pressed={sound.is_on}
       on.click={sound.toggle()}
     />
-    <Tool label="Start over" icon={icons.rotate_ccw} on.click={session.start_over()}/>
+    <StartOver/>
     <Tool label="How to play" icon={icons.circle_question_mark} on.click={@shows_help = true}/>
   </div>
   <tooltips.Tooltips/>
   if @shows_help { <Help on.close={@shows_help = false}/> }
+}
+
+view StartOver() {
+  <Tool label="Start over" icon={icons.rotate_ccw} on.click={session.start_over()}/>
 }
 
 view Tool(label: Str, icon: icons.Drawing, ...button) {

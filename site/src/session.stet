@@ -10,13 +10,15 @@ import ./tail { Order }
 import ./world { World }
 
 // The world keeps nothing on the GPU, so a game outlasts the loss of one.
-pub var world = World(1.6, new_seed())
+pub var world = first_world()
 pub var has_gpu: Bool? = none
 
 var screen: HTMLCanvasElement? = none
 
 // There's one tail, so it follows only the pointer that was pressed last.
 var pointer_id: Int? = none
+
+fn first_world() -> World { World(1.6, new_seed()) }
 
 fn new_seed() -> Int { Random.below(1_000_000) }
 

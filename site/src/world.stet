@@ -16,6 +16,8 @@ pub type World {
   pub readonly shoal: Shoal,
   pub readonly splashes: Splashes = Splashes(),
 }
+  // The tail and the dolphins are handed the game, but can't lose its score or its air.
+  claim every method except [start_over] { @game.pool.tally.follows(old @game.pool.tally) }
 
 // `aspect` is the window's width over its height.
 pub fn World.new(aspect: F32, seed: Int) -> World {
@@ -48,6 +50,8 @@ pub fn World.obey(edit self, order: Order) {
 
 // Begins a new game, in which the viewer goes first.
 pub fn World.start_over(edit self, seed: Int) {
+  claim @game.pool.tally.blown == 0 and @game.pool.tally.score == 0 and @game.round == 0
+
   self = World(@camera.size.x / @camera.size.y, seed)
   @pod.make_way()
 }

@@ -33,3 +33,28 @@ test "no pile of rings drives a bubble into the floor" {
     for loose in world.game.pool.bubbles { expect loose.at.y <= 9 }
   }
 }
+
+test "the score and the air outlast the seventh hoop, after which the hoops start again" {
+  var world = World(1.6, 1), goals = List<Int>()
+  for _ in 0..900 * 60 {
+    before = copy world.game.pool.tally
+    if world.step().any(happened => happened is :filled(_)) { goals.push(world.game.goal()) }
+    expect world.game.pool.tally.score >= before.score
+    expect world.game.pool.tally.blown >= before.blown
+    if goals.size == 8 { break }
+  }
+
+  expect goals == [30, 45, 60, 75, 90, 105, 120, 30]
+  expect world.game.pool.tally.score >= 555
+}
+
+test "starting over clears the score, the air and the round, and keeps the window" {
+  var world = World(0.5, 1)
+  run(edit world, 60)
+  expect world.game.round > 0
+
+  world.start_over(2)
+  expect (world.game.pool.tally.score, world.game.pool.tally.blown) == (0, 0)
+  expect (world.game.round, world.game.filled) == (0, 0)
+  expect world.game.half_width == 4.25 and not world.pod.is_playing()
+}

@@ -27,6 +27,8 @@ pub type Game {
   events: List<Event> = [],
   rng: Rng,
 }
+  // A game keeps its score and its air from round to round.
+  claim every method { @pool.tally.follows(old @pool.tally) }
 
 pub fn Game.new(half_width: F32, seed: Int) -> Game {
   Game { half_width, hoop: course.hoop_for(0, 0, half_width), rng: random.new(seed) }

@@ -10,6 +10,14 @@ import ./whirl { Whirl }
 
 pub data Tally { blown: Int = 0, surfaced: Air = Air {}, score: Int = 0 }
 
+// Whether nothing that had been counted has been forgotten since.
+pub spec fn Tally.follows(self, earlier: Tally) -> Bool {
+  @score >= earlier.score
+    and @blown >= earlier.blown
+    and @surfaced.silver >= earlier.surfaced.silver
+    and @surfaced.gold >= earlier.surfaced.gold
+}
+
 // Names one whirl, by its ring's position in the pool's list.
 pub data WhirlId { ring: Size, side: Side }
 
@@ -25,6 +33,11 @@ pub type Pool {
   claim @tally.score == all_gold(@bubbles, @rings, @tally)
   // No loose bubble is ever below the floor.
   claim every loose in @bubbles { not loose.at.y > floor_depth }
+  // No count ever falls, and each has only its own ways to rise.
+  claim every method { @tally.follows(old @tally) }
+  claim every method except [blow] { @tally.blown == old @tally.blown }
+  claim every method except [surface] { @tally.surfaced == old @tally.surfaced }
+  claim every method except [move_bubble, move_whirl] { @tally.score == old @tally.score }
 
 spec fn all_silver(bubbles: [Bubble], rings: [Ring], tally: Tally) -> Int {
   bubbles.sum(bubble => bubble.air.silver)
@@ -38,7 +51,11 @@ spec fn all_gold(bubbles: [Bubble], rings: [Ring], tally: Tally) -> Int {
     + tally.surfaced.gold
 }
 
-pub fn Pool.new() -> Pool { Pool {} }
+pub fn Pool.new() -> Pool {
+  claim result.tally.blown == 0
+
+  Pool {}
+}
 
 pub fn Pool.whirl(self, id: WhirlId) -> Whirl { @rings[id.ring].whirls[id.side] }
 
