@@ -133,6 +133,24 @@ test "a viewer who follows the advice passes a cargo through the hoop, where it 
   expect numbers(tab, ".score")[0] >= 30 and tab.has_text(css(".round"), "Hoop 2: 0 of 45")
 }
 
+test "the count of air adds up all along, and still does once gold has surfaced" {
+  set_time_limit(300s)
+  tab = open_pool()
+  tab.set_frame_rate(15)
+  var has_gold_surfaced = false
+  for _ in 0..90 {
+    wait(1s)
+    [blown, loose, held, surfaced] = numbers(tab, ".ledger") else panic("a figure is missing")
+    expect blown == loose + held + surfaced
+
+    // There's more gold than all of the air that's still under water.
+    has_gold_surfaced = numbers(tab, ".score")[0] > loose + held
+    if has_gold_surfaced { break }
+  }
+
+  expect has_gold_surfaced
+}
+
 test "the game can be won by keyboard, and started over" {
   set_time_limit(300s)
   tab = open_pool()

@@ -1,5 +1,6 @@
 // The words and numbers that lie over the picture.
 import ./coach
+import ./rules/ledger { Ledger }
 import ./session
 
 pub view Scoreboard() {
@@ -18,16 +19,12 @@ pub view Scoreboard() {
 
 pub view Captions() {
   live advice = coach.advice(session.world.game, session.world.pod.is_playing())
-  live tally = session.world.game.pool.tally
-  live loose = session.world.game.pool.loose_units()
-  live held = session.world.game.pool.held_units()
+  live ledger = Ledger(session.world.game.pool)
 
   <footer class="captions">
     <p class="advice glass" class.urgent={@advice is :pass | :cheer} role="status">
       {@advice.text}
     </p>
-    <p class="ledger">
-      "{@tally.blown} blown = {@loose} loose + {@held} in rings + {@tally.surfaced.units()} surfaced"
-    </p>
+    <p class="ledger">{@ledger.text()}</p>
   </footer>
 }

@@ -1,0 +1,24 @@
+import shading { vec2 }
+import ./hoop { Hoop }
+import ./pool { WhirlId }
+import ./ring { Flick }
+
+test "an empty pool has nothing to count" {
+  expect Ledger(Pool()).text() == "0 blown = 0 loose + 0 in rings + 0 surfaced"
+}
+
+test "silver and gold are both counted, whether they're loose, held or surfaced" {
+  var pool = Pool()
+  for units in [1, 2, 4, 8, 16, 32] { pool.blow(units, vec2(0, 6.5)) }
+  for index in [1, 3, 5] {
+    _ = pool.move_bubble(index, vec2(0, 1), 1, Hoop { at: vec2(0, 7), radius: 1.5 })
+  }
+
+  pool.surface(5)
+  pool.surface(4)
+  pool.flick(Flick { at: vec2(0, 6), heading: vec2(0, 1) })
+  pool.feed(WhirlId { ring: 0, side: 0 }, 3)
+  pool.feed(WhirlId { ring: 0, side: 1 }, 2)
+  expect pool.tally.score == 42
+  expect Ledger(pool).text() == "63 blown = 3 loose + 12 in rings + 48 surfaced"
+}
