@@ -2,6 +2,7 @@ import browser
 import ./controls
 import ./hud
 import ./rules/game { Game }
+import ./rules/gathering
 import ./rules/pool { Pool }
 import ./session
 import ./world { World }
@@ -11,6 +12,9 @@ claim never uses Pool.new except [Game.new]
 claim never uses Game.new except [World.new]
 claim never uses World.new except [session.first_world, World.start_over]
 claim never uses World.start_over except [controls.StartOver]
+
+// Nothing goes around the claim on when a cargo may be passed.
+claim never uses Pool.release except [gathering.step]
 
 view Page() {
   <main class="dark" on.keydown={controls.press_key(event)}>

@@ -4,7 +4,7 @@ import ./bubble { Bubble, radius_of }
 import ./event { Event }
 import ./hoop { Hoop }
 import ./pool { Pool, WhirlId }
-import ./whirl { Whirl, meters_a_second }
+import ./whirl { Whirl, meters_a_second, rise }
 
 // A whirl draws in bubbles from this many meters away.
 const reach: F32 = 1.25
@@ -14,6 +14,11 @@ const passing_distance: F32 = 0.8
 const passing_margin = 150
 
 pub fn step(edit pool: Pool, hoop: Hoop, edit events: List<Event>) {
+  // No cargo is knocked loose unless there's a whirl to take it over.
+  claim before Pool.release(now, id) {
+    id.ring < now.rings.size and has_taker(now, now.rings[id.ring].whirls[id.side])
+  }
+
   for index in 0..pool.rings.size {
     for side in 0..=1 {
       pass_on(edit pool, WhirlId { ring: index, side }, edit events)
@@ -26,6 +31,17 @@ pub fn step(edit pool: Pool, hoop: Hoop, edit events: List<Event>) {
   }
 }
 
+// Whether a whirl that's near this one pulls clearly harder, and could hold both of their cargoes.
+spec fn has_taker(pool: Pool, holder: Whirl) -> Bool {
+  any ring in pool.rings {
+    any taker in ring.whirls {
+      (taker.at - holder.at).length() < passing_distance
+        and taker.pull - holder.pull > passing_margin
+        and taker.pull > rise(taker.cargo.units() + holder.cargo.units())
+    }
+  }
+}
+
 // The velocity at which a bubble here is drawn toward a whirl's center.
 pub fn draw_at(pool: Pool, at: Vec2) -> Vec2? {
   whirl = pool.whirl(try strongest_near(pool, at))
@@ -35,6 +51,8 @@ pub fn draw_at(pool: Pool, at: Vec2) -> Vec2? {
 
 // The strongest whirl that's in reach and has room for more air.
 fn strongest_near(pool: Pool, at: Vec2) -> WhirlId? {
+  claim if result is some(id) { id.ring < pool.rings.size }
+
   var strongest: WhirlId? = none, pull = 0
   for index, ring in pool.rings {
     for side, whirl in ring.whirls {
