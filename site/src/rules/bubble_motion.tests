@@ -17,3 +17,24 @@ test "a bubble lifts off the floor, even under a ring that's coming down on it" 
   _ = run(edit pool, 1)
   expect pool.bubbles[0].at.y < 9
 }
+
+// A ring drives five loose units down past the hoop's level, at this distance from its middle.
+fn sweep_down(edit pool: Pool, x: F32) -> List<Event> {
+  pool.blow(5, vec2(x, 7.2))
+  pool.flick(Flick { at: vec2(x, 7.4), heading: down })
+  events = run(edit pool, 8)
+  expect pool.bubbles[0].at.y > 7.4
+  events
+}
+
+test "loose air that's swept down through the hoop scores, and turns gold" {
+  var pool = Pool()
+  expect sweep_down(edit pool, each(-1.4, 0, 1.4)) is [:scored(_, 5)]
+  expect pool.tally.score == 5 and pool.bubbles[0].air.gold == 5
+}
+
+test "loose air that's swept down beside the hoop doesn't score" {
+  var pool = Pool()
+  expect sweep_down(edit pool, each(-1.8, 1.8)).is_empty()
+  expect pool.tally.score == 0
+}

@@ -64,6 +64,10 @@ pub fn Game.blow(edit self, near: Vec2) {
 
 // Moves on by one step, and returns all that has happened since the last.
 pub fn Game.step(edit self) -> List<Event> {
+  // All air, loose or held, is judged by the hoop that the viewer sees.
+  claim before Pool.move_bubble(hoop: judge) { identical(judge, old @hoop) }
+  claim before Pool.move_whirl(hoop: judge) { identical(judge, old @hoop) }
+
   @steps += 1
   @leak_from_jars()
   score_before = @pool.tally.score

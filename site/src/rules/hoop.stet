@@ -6,6 +6,10 @@ pub data Hoop { at: Vec2, radius: F32 }
 
 // Whether a short move goes down through the hoop. Air that floats up through it doesn't count.
 pub fn Hoop.is_crossed(self, from: Vec2, to: Vec2) -> Bool {
+  // Nothing scores by rising, by staying on one side of the hoop, or by ending outside its rim.
+  claim if result { from.y < to.y and @lies_between(from, to) }
+  claim if result { -@radius < to.x - @at.x < @radius }
+
   from.y < @at.y <= to.y and (to.x - @at.x).abs() < @radius
 }
 

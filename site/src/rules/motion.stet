@@ -10,6 +10,11 @@ pub fn step(edit pool: Pool, hoop: Hoop, edit events: List<Event>) {
   // However the air moves, no more is made.
   claim pool.tally.blown == old pool.tally.blown
 
+  // No air leaves from under water.
+  claim before Pool.surface(now, index) {
+    now.bubbles.get(index) is some(bubble) and bubble.at.y <= 0
+  }
+
   ring_motion.step(edit pool, hoop, edit events)
   bubble_motion.step(edit pool, hoop, edit events)
   gathering.step(edit pool, hoop, edit events)
