@@ -38,3 +38,14 @@ test "loose air that's swept down beside the hoop doesn't score" {
   expect sweep_down(edit pool, each(-1.8, 1.8)).is_empty()
   expect pool.tally.score == 0
 }
+
+test "in still water, a bubble rises 44 cm a second and 2 more for each unit, silver or gold" {
+  units = each(1, 2, 3, 16, 100)
+  var pool = Pool()
+  pool.blow(units, vec2(each(0, 5), 7))
+
+  // This is quick, so that the largest is still too young to break.
+  _ = pool.move_bubble(0, down * 8, 0.125, deep_hoop)
+  _ = run(edit pool, 30)
+  expect pool.bubbles[0].at.y.is_near(8 - (0.44 + 0.02 * F32(units)) / 2, 0.001)
+}

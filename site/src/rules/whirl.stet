@@ -12,6 +12,11 @@ const rise_per_unit = 20
 // How fast a bubble of this many units rises through still water.
 pub fn rise(units: Int) -> Int { slowest_rise + rise_per_unit * units }
 
+// Every bubble rises, so a whirl with no pull holds none.
+pub proof fn a_larger_bubble_rises_faster(smaller: Size, larger: Size) {
+  claim if smaller < larger { 0 < rise(smaller) < rise(larger) }
+}
+
 pub fn meters_a_second(speed: Int) -> F32 { F32(speed) / 1000 }
 
 // The size of the largest bubble that this pull can hold.
