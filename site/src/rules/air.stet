@@ -5,6 +5,12 @@ pub fn Air.units(self) -> Int { @silver + @gold }
 
 pub fn Air.is_empty(self) -> Bool { @units() == 0 }
 
+// Many claims are worded by those two, so neither may overlook a color.
+pub proof fn both_colors_count(air: Air) {
+  claim air.units() == air.silver + air.gold
+  claim air.is_empty() == (air == Air {})
+}
+
 pub fn Air.add(edit self, more: Air) {
   claim @silver == old @silver + more.silver and @gold == old @gold + more.gold
 
@@ -17,6 +23,7 @@ pub fn Air.add(edit self, more: Air) {
 pub fn Air.split_off(edit self, units: Size) -> Air {
   claim result.units() == min(units, old @units())
   claim @silver + result.silver == old @silver and @gold + result.gold == old @gold
+  claim result.silver == 0 or @gold == 0
 
   gold = min(units, @gold)
   silver = min(units - gold, @silver)

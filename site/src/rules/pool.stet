@@ -6,7 +6,7 @@ import ./basin { above_floor, floor_depth }
 import ./bubble { Bubble }
 import ./hoop { Hoop }
 import ./ring { Flick, Ring, Side }
-import ./whirl { Whirl }
+import ./whirl { Whirl, capacity }
 
 pub data Tally { blown: Int = 0, surfaced: Air = Air {}, score: Int = 0 }
 
@@ -31,7 +31,8 @@ pub type Pool {
   claim @tally.blown == all_silver(@bubbles, @rings, @tally) + all_gold(@bubbles, @rings, @tally)
   // There's one point for each gold unit, so no unit has scored twice.
   claim @tally.score == all_gold(@bubbles, @rings, @tally)
-  // No loose bubble is ever below the floor.
+  // No loose bubble is ever empty, or below the floor.
+  claim every loose in @bubbles { not loose.air.is_empty() }
   claim every loose in @bubbles { not loose.at.y > floor_depth }
   // No count ever falls, and each has only its own ways to rise.
   claim every method { @tally.follows(old @tally) }
@@ -144,6 +145,7 @@ pub fn Pool.flick(edit self, flick: Flick) {
 pub fn Pool.move_whirl(edit self, id: WhirlId, to: Vec2, hoop: Hoop) -> Size {
   spec before = old @rings[id.ring].whirls[id.side]
   claim result == (if hoop.is_crossed(before.at, to) { before.cargo.silver } else { 0 })
+  claim identical(@rings[id.ring].whirls[id.side].at, to)
   claim @tally.score == old @tally.score + result
   claim @tally == Tally { ..old @tally, score: @tally.score }
 
@@ -157,7 +159,11 @@ pub fn Pool.move_whirl(edit self, id: WhirlId, to: Vec2, hoop: Hoop) -> Size {
 // Gives a whirl as much of a bubble as it can hold. If that's all of it, the last bubble in the
 // list takes its position.
 pub fn Pool.feed(edit self, id: WhirlId, index: Size) {
+  spec before = old @rings[id.ring].whirls[id.side]
+  spec offered = old @bubbles[index].air.units()
   claim @tally == old @tally
+  claim @rings[id.ring].whirls[id.side].cargo.units()
+    == min(before.cargo.units() + offered, capacity(before.pull))
 
   @rings[id.ring].whirls[id.side].gather(edit @bubbles[index].air)
   if @bubbles[index].air.is_empty() { _ = @bubbles.swap_remove(index) }
@@ -166,6 +172,7 @@ pub fn Pool.feed(edit self, id: WhirlId, index: Size) {
 // Turns a whirl's cargo into a loose bubble.
 pub fn Pool.release(edit self, id: WhirlId) {
   claim @tally == old @tally
+  claim @rings[id.ring].whirls[id.side].cargo.is_empty()
 
   edit whirl = @rings[id.ring].whirls[id.side]
   air = whirl.let_go()
@@ -174,7 +181,11 @@ pub fn Pool.release(edit self, id: WhirlId) {
 
 // Weakens a whirl. Any air that it can no longer hold pinches off the top of its cargo.
 pub fn Pool.fade(edit self, id: WhirlId, loss: Size) {
+  spec before = old @rings[id.ring].whirls[id.side]
   claim @tally == old @tally
+  claim @rings[id.ring].whirls[id.side].pull == max(before.pull - loss, 0)
+  claim @rings[id.ring].whirls[id.side].cargo.units()
+    == min(before.cargo.units(), capacity(@rings[id.ring].whirls[id.side].pull))
 
   edit whirl = @rings[id.ring].whirls[id.side]
   air = whirl.fade(loss)
