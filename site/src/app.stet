@@ -3,6 +3,7 @@ import ./controls
 import ./hud
 import ./rules/game { Game }
 import ./rules/gathering
+import ./rules/motion
 import ./rules/pool { Pool }
 import ./session
 import ./world { World }
@@ -13,8 +14,12 @@ claim never uses Game.new except [World.new]
 claim never uses World.new except [session.first_world, World.start_over]
 claim never uses World.start_over except [controls.StartOver]
 
-// Nothing goes around the claim on when a cargo may be passed.
+// Nothing goes around the claims on when air may come in, be passed, score or leave.
+claim never uses Pool.blow except [Game.blow, Game.leak_from_jars]
 claim never uses Pool.release except [gathering.step]
+claim never uses Pool.move_bubble except [Game.step]
+claim never uses Pool.move_whirl except [Game.step]
+claim never uses Pool.surface except [motion.step]
 
 view Page() {
   <main class="dark" on.keydown={controls.press_key(event)}>

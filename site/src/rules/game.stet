@@ -29,6 +29,9 @@ pub type Game {
 }
   // A game keeps its score and its air from round to round.
   claim every method { @pool.tally.follows(old @pool.tally) }
+  // Only points fill a hoop.
+  claim 0 <= @filled <= @pool.tally.score
+  claim every pub method except [step] { @round == old @round and @filled == old @filled }
 
 pub fn Game.new(half_width: F32, seed: Int) -> Game {
   Game { half_width, hoop: course.hoop_for(0, 0, half_width), rng: random.new(seed) }
@@ -57,6 +60,8 @@ pub fn Game.flick(edit self, flick: Flick) {
 
 // Blows one small bubble near this place, or in the shallows above it if it's any deeper.
 pub fn Game.blow(edit self, near: Vec2) {
+  claim before Pool.blow(at: place) { not place.y > shallows }
+
   (x, y) = @rng.float32_pair()
   at = vec2(near.x + (x - 0.5) * 0.8, near.y.clamp(0.9, shallows) - y * 0.3)
   @pool.blow(1 + @rng.below(2), at)
@@ -67,6 +72,15 @@ pub fn Game.step(edit self) -> List<Event> {
   // All air, loose or held, is judged by the hoop that the viewer sees.
   claim before Pool.move_bubble(hoop: judge) { identical(judge, old @hoop) }
   claim before Pool.move_whirl(hoop: judge) { identical(judge, old @hoop) }
+
+  // Each point goes into the hoop, which gives way to the next only when it's full.
+  spec earlier_points = old (@pool.tally.score - @filled)
+  claim if @round == old @round { @filled == @pool.tally.score - earlier_points }
+  claim if @round != old @round {
+    @pool.tally.score - earlier_points >= course.goal(old @round)
+  }
+
+  claim if @round != old @round { @round == old @round + 1 and @filled == 0 }
 
   @steps += 1
   @leak_from_jars()
@@ -85,6 +99,8 @@ pub fn Game.step(edit self) -> List<Event> {
 }
 
 fn Game.leak_from_jars(edit self) {
+  claim before Pool.blow(at: place) { not place.y > shallows }
+
   for index, mouth in @jars() {
     is_gurgling = (@steps + index * jar_period / 2) % jar_period < 130
     if @rng.chance(if is_gurgling { 0.14 } else { 0.02 }) {
