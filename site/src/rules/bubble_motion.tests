@@ -10,6 +10,8 @@ fn run(edit pool: Pool, steps: Int) -> List<Event> {
   events
 }
 
+fn sizes(pool: Pool) -> List<Int> { pool.bubbles.map(loose => loose.air.units()) }
+
 test "a bubble lifts off the floor, even under a ring that's coming down on it" {
   var pool = Pool()
   pool.blow(1, vec2(0, 9))
@@ -48,4 +50,33 @@ test "in still water, a bubble rises 44 cm a second and 2 more for each unit, si
   _ = pool.move_bubble(0, down * 8, 0.125, deep_hoop)
   _ = run(edit pool, 30)
   expect pool.bubbles[0].at.y.is_near(8 - (0.44 + 0.02 * F32(units)) / 2, 0.001)
+}
+
+test "16 units hold together, and 17 break in two after a moment" {
+  var pool = Pool()
+  pool.blow(16, vec2(-3, 6))
+  pool.blow(17, vec2(3, 6))
+  _ = run(edit pool, 45)
+  expect sizes(pool) == [16, 17]
+  _ = run(edit pool, 5)
+  expect sizes(pool) == [16, 9, 8]
+}
+
+test "bubbles merge only if they overlap well" {
+  // Each has a radius of 10 cm.
+  var pool = Pool()
+  for at in [vec2(0, 6), vec2(0.13, 6), vec2(3, 6), vec2(3.15, 6)] { pool.blow(4, at) }
+  _ = run(edit pool, 30)
+  expect sizes(pool) == [8, 4, 4]
+}
+
+test "a new bubble waits a moment before it merges, even with an old one" {
+  var pool = Pool()
+  pool.blow(4, vec2(0, 6))
+  _ = run(edit pool, 60)
+  pool.blow(4, pool.bubbles[0].at)
+  _ = run(edit pool, 22)
+  expect sizes(pool) == [4, 4]
+  _ = run(edit pool, 4)
+  expect sizes(pool) == [8]
 }

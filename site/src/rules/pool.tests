@@ -68,3 +68,12 @@ test "a bubble that's driven at the floor slides along it" {
   _ = pool.move_bubble(0, vec2(2, 5), 1, deep_hoop)
   expect pool.bubbles[0].at == vec2(2, 9)
 }
+
+test "a cargo that's let go comes loose whole, where its whirl is" {
+  var pool = Pool()
+  pool.blow(6, vec2(0, 2))
+  pool.flick(Flick { at: vec2(0, 6), heading: down })
+  pool.feed(first_whirl, 0)
+  pool.release(first_whirl)
+  expect pool.bubbles == [Bubble { air: Air { silver: 6 }, at: vec2(-0.75, 6) }]
+}

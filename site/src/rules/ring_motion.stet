@@ -16,6 +16,9 @@ const most_rings = 8
 const lift_per_unit: F32 = 0.003
 
 pub fn step(edit pool: Pool, hoop: Hoop, edit events: List<Event>) {
+  // No whirl travels into the sky or the sand.
+  claim before Pool.move_whirl(to: place) { not (place.y < 0 or place.y > floor_depth) }
+
   eddies = flow.eddies_of(pool.rings)
   for index, ring in copy pool.rings {
     is_crowded_out = index < pool.rings.size - most_rings

@@ -46,3 +46,15 @@ test "when there are too many rings, the oldest go" {
   run(edit pool, 40)
   expect pool.rings.map(left => left.number) == [3, 4, 5, 6, 7, 8, 9, 10]
 }
+
+test "a cargo lifts its ring" {
+  var pool = Pool()
+  pool.flick(Flick { at: vec2(0, 4), heading: vec2(1, 0) })
+  for side in 0..=1 {
+    pool.blow(50, vec2(0, 4))
+    pool.feed(WhirlId { ring: 0, side }, 0)
+  }
+
+  run(edit pool, 60)
+  expect pool.rings[0].age.is_near(1, 0.001) and pool.rings[0].center().y.is_near(3.7, 0.05)
+}
