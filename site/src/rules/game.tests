@@ -69,3 +69,25 @@ test "after any play, what was reported adds up to the tally, and all the air co
     == settled.tally.blown
   expect events.sum(it => if it is :scored(_, points) { points } else { 0 }) == settled.tally.score
 }
+
+// Puts this many units through the hoop in one step.
+fn score(edit game: Game, units: Size) {
+  game.pool.blow(units, game.hoop.at - down * 0.001)
+  game.flick(Flick { at: game.hoop.at, heading: down })
+  _ = game.step()
+}
+
+test "a hoop is full at exactly its goal, and stays a while before the next begins empty" {
+  var game = Game(9, 1)
+  score(edit game, 29)
+  expect game.filled == 29 and not game.is_hoop_full()
+  score(edit game, 1)
+  expect game.filled == 30 and game.is_hoop_full()
+
+  _ = run(edit game, 140)
+  expect (game.round, game.progress()) == (0, 1)
+  _ = run(edit game, 20)
+  expect (game.round, game.progress()) == (1, 0)
+  score(edit game, 9)
+  expect game.progress() == 0.2 and game.pool.tally.score == 39
+}

@@ -1,0 +1,28 @@
+import shading { vec2 }
+import ./rules/ring { Flick }
+
+fn flick_down(edit game: Game, x: F32, y: F32, bubbles: Int) {
+  for _ in 0..bubbles { game.blow(vec2(x, 2.5)) }
+  game.flick(Flick { at: vec2(x, y), heading: vec2(0, 1) })
+}
+
+fn advice_after(edit game: Game, steps: Int) -> Advice {
+  for _ in 0..steps { _ = game.step() }
+  advice(game, false)
+}
+
+test "the advice follows the air that can still score, and not a cargo of gold" {
+  var game = Game(9, 1)
+  flick_down(edit game, 0, 2.2, 12)
+  expect advice_after(edit game, 60) == :follow
+  expect advice_after(edit game, 140) == :pass
+
+  flick_down(edit game, 0, 4.6, 0)
+  expect advice_after(edit game, 60) == :follow
+  expect advice_after(edit game, 120) == :load
+  expect game.pool.rings[1].gold() == game.pool.tally.score >= 12
+
+  flick_down(edit game, 4, 2.2, 3)
+  expect advice_after(edit game, 60) == :follow
+  expect game.pool.rings[1].units() > game.pool.rings[2].units()
+}
