@@ -222,3 +222,14 @@ test "on a phone, a finger blows bubbles, and nothing overlaps" {
   (scoreboard, tools) = (tab.bounding_box(css(".scoreboard")), tab.bounding_box(css(".tools")))
   expect scoreboard.x + scoreboard.width < tools.x and tools.x + tools.width <= 320.0
 }
+
+test "a game outlasts the help, the sound and a new size of window" {
+  set_time_limit(300s)
+  tab = open_pool()
+  wait(7s)
+  (score, blown) = (numbers(tab, ".score")[0], numbers(tab, ".ledger")[0])
+  for label in ["How to play", "Dive in", "Sound"] { tab.click(label) }
+  tab.resize(320, 600)
+  wait(100ms)
+  expect numbers(tab, ".score")[0] >= score >= 30 and numbers(tab, ".ledger")[0] >= blown
+}

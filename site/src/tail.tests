@@ -40,3 +40,18 @@ test "keys move and turn the aim, which stays in the pool" {
   expect (game.pool.rings[0].center() - vec2(9, 8.2)).length() < 0.001
   expect (game.pool.rings[0].heading() - vec2(-1, 0)).length() < 0.001
 }
+
+test "a drag from the sky or the sand flicks its ring in open water" {
+  (pressed, flicked) = each((vec2(1, -2), vec2(1, 0.8)), (vec2(1, 9.7), vec2(1, 8.2)))
+  var tail = Tail(), game = Game(9, 1)
+  tail.press(pressed)
+  tail.drag(pressed + vec2(2, 0))
+  tail.release(edit game)
+  expect (game.pool.rings[0].center() - flicked).length() < 0.001
+}
+
+test "a tap blows one puff, and a hold a bubble every other step, where the press is" {
+  expect after_gesture(Vec2.zero(), 13).pool.bubbles.size == 8
+  held = after_gesture(Vec2.zero(), 60).pool.bubbles
+  expect held.size == 24 and held.all(loose => (loose.at - vec2(1, 2)).length() <= 0.5)
+}

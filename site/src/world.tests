@@ -58,3 +58,60 @@ test "starting over clears the score, the air and the round, and keeps the windo
   expect (world.game.round, world.game.filled) == (0, 0)
   expect world.game.half_width == 4.25 and not world.pod.is_playing()
 }
+
+test "a full hoop makes the mother want to leap" {
+  var world = World(1.6, 1)
+  run(edit world, 2)
+  expect not world.pod.mother.wants_to_leap
+  run(edit world, 5)
+  expect world.game.is_hoop_full() and world.pod.mother.wants_to_leap
+}
+
+test "a narrower window brings the jars in, and leaves the air as it was" {
+  var world = World(1.6, 1)
+  run(edit world, 8)
+  before = copy world.game.pool
+  world.resize(0.5)
+  expect world.game.jars()[1].x.is_near(3.4, 0.001) and world.game.pool == before
+}
+
+// A place runs from 0 to 100 across the window, and a drag can go beyond that.
+type Input =
+  | press(x: i8, y: i8)
+  | drag(x: i8, y: i8)
+  | release
+  | move(x: i8, y: i8)
+  | turn(i8)
+  | blow_and_flick(times: u8)
+  | resize(u8)
+
+fn give(edit world: World, input: Input) {
+  match input {
+    :press(x, y) => world.press(vec2(F32(x), F32(y)) / 100)
+    :drag(x, y) => world.drag(vec2(F32(x), F32(y)) / 100)
+    :release => world.release()
+    :move(x, y) => world.obey(:move(vec2(F32(x), F32(y)) / 2))
+    :turn(times) => world.obey(:turn(F32(times) * 0.26))
+    :blow_and_flick(times) => for _ in 0..=times % 32 {
+      world.obey(:blow)
+      world.obey(:flick)
+    }
+    :resize(width) => world.resize(0.2 + F32(width) / 50)
+  }
+}
+
+// The claims on depth say nothing of a place that isn't a number, where air would stay for good.
+test "whatever the viewer does, each bubble and whirl has a real place in the pool" (
+  inputs: [(Input, u8); 12],
+) {
+  var world = World(1.6, 1)
+  for (input, pause) in inputs {
+    give(edit world, input)
+    for _ in 0..pause / 4 { _ = world.step() }
+    pool = world.game.pool
+    cores = pool.rings.flat_map(ring => ring.whirls.map(core => core.at))
+    for at in pool.bubbles.map(loose => loose.at) + cores {
+      expect at.x.abs() < 200 and -2 < at.y <= 9
+    }
+  }
+}

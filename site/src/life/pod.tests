@@ -57,3 +57,12 @@ test "the mother leaps clear of the water once a hoop is full" {
 
   expect highest < -1
 }
+
+test "the mother leaves a cargo to a viewer who joins in while she's escorting it" {
+  var pod = Pod(), game = Game(9.6, 1)
+  _ = run(edit pod, edit game, 1)
+  expect game.pool.flicks == 1
+  pod.make_way()
+  _ = run(edit pod, edit game, 14)
+  expect game.pool.flicks == 1
+}
