@@ -26,3 +26,16 @@ test "the advice follows the air that can still score, and not a cargo of gold" 
   expect advice_after(edit game, 60) == :follow
   expect game.pool.rings[1].units() > game.pool.rings[2].units()
 }
+
+test "a lone ring that has caught only gold isn't worth following" {
+  var game = Game(9, 1)
+  flick_down(edit game, 0, 2.2, 12)
+  _ = advice_after(edit game, 200)
+  flick_down(edit game, 0, 4.6, 0)
+  while not game.pool.rings.is_empty() { _ = game.step() }
+
+  gold = copy (game.pool.bubbles.first_where(loose => loose.air.gold > 0) else panic("no gold"))
+  flick_down(edit game, gold.at.x + 0.75, gold.at.y, 0)
+  expect advice_after(edit game, 30) == :load
+  expect game.pool.rings is [ring] and ring.gold() > 0
+}
