@@ -85,6 +85,8 @@ fn puff(edit game: Game, at: Vec2) {
 }
 
 pub fn Tail.step(edit self, edit game: Game) {
+  claim game.pool.tally.follows(old game.pool.tally)
+
   if edit @stroke is some(stroke) { stroke.age += step_seconds }
   if edit @grip is some(grip) {
     grip.steps += 1

@@ -20,6 +20,8 @@ pub fn Pod.is_playing(self) -> Bool { @steps_to_wait == 0 }
 pub fn Pod.celebrate(edit self) { @mother.wants_to_leap = true }
 
 pub fn Pod.step(edit self, edit game: Game) {
+  claim game.pool.tally.follows(old game.pool.tally)
+
   @steps_to_wait = max(@steps_to_wait - 1, 0)
   @mother.step(edit game, @is_playing())
   @calf.step(edit game, @mother, @is_playing())
