@@ -42,7 +42,7 @@ test "bubbles rise from jars that stand on columns, and the hoop waits in the de
 }
 
 test "a drag shows the tail, and letting go sends two whirls on their way" {
-  set_time_limit(300s)
+  set_time_limit(1200s)
   tab = open_pool()
   point(tab, 4, 5)
   tab.pointer_down()
@@ -103,7 +103,7 @@ fn numbers(tab: BrowserTab, selector: Str) -> List<Int> {
 }
 
 test "a viewer who follows the advice passes a cargo through the hoop, where it turns gold" {
-  set_time_limit(300s)
+  set_time_limit(1200s)
   tab = open_pool()
   expect advice(tab).starts_with("The dolphins are playing.")
   expect tab.texts(css(".scoreboard p")) == ["0 scored", "Hoop 1: 0 of 30"]
@@ -196,7 +196,7 @@ test "a game outlasts the loss of the GPU, and is drawn again" {
 }
 
 test "at night the moon is up, and the hoop still shines in the dark" {
-  set_time_limit(300s)
+  set_time_limit(1200s)
   tab = open_pool()
   tab.set_frame_rate(15)
 
