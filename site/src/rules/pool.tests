@@ -77,3 +77,15 @@ test "a cargo that's let go comes loose whole, where its whirl is" {
   pool.release(first_whirl)
   expect pool.bubbles == [Bubble { air: Air { silver: 6 }, at: vec2(-0.75, 6) }]
 }
+
+// The rim is at 1.5, and each move is halfway along when it's level with the hoop.
+test "air that slants past the rim scores by where it passes the hoop, and not where it ends up" {
+  (from_x, to_x, points) = each((F32(1.3), F32(1.6), 6), (1.7, 1.4, 0))
+  (from, to) = (vec2(from_x, 6.9), vec2(to_x, 7.1))
+  var pool = Pool()
+  for _ in 0..2 { pool.blow(6, from) }
+  pool.flick(Flick { at: from + vec2(0.75, 0), heading: down })
+  pool.feed(first_whirl, 1)
+  expect pool.move_whirl(first_whirl, to, deep_hoop) == points
+  expect pool.move_bubble(0, to - from, 1, deep_hoop) == points
+}
