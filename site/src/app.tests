@@ -233,3 +233,17 @@ test "a game outlasts the help, the sound and a new size of window" {
   wait(100ms)
   expect numbers(tab, ".score")[0] >= score >= 30 and numbers(tab, ".ledger")[0] >= blown
 }
+
+test "a drag still flicks its ring if the browser cancels the touch of a resting palm" {
+  set_time_limit(300s)
+  tab = open_pool()
+  tab.finger_down(css("canvas"), 100.0, 250.0)
+  point(tab, 4, 2.4)
+  tab.pointer_down()
+  wait(1s)
+  point(tab, 4, 4.4)
+  tab.cancel_touch()
+  tab.pointer_up()
+  wait(1s)
+  expect advice(tab).starts_with("The ring has the air.")
+}
