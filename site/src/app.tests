@@ -247,3 +247,38 @@ test "a drag still flicks its ring if the browser cancels the touch of a resting
   wait(1s)
   expect advice(tab).starts_with("The ring has the air.")
 }
+
+type Stray = slide | lift | cancel
+
+test "a hold goes on blowing, whatever a finger that came down before it does" {
+  set_time_limit(300s)
+  stray = each(Stray.all)
+  tab = open_pool()
+  tab.finger_down(css("canvas"), 100.0, 250.0)
+  point(tab, 4, 2.4)
+  tab.pointer_down()
+  match stray {
+    :slide => tab.finger_move(css("canvas"), 100.0, 150.0)
+    :lift => tab.finger_up()
+    :cancel => tab.cancel_touch()
+  }
+
+  expect is_blowing(tab)
+}
+
+test "a hold stops blowing when its own touch is canceled" {
+  set_time_limit(300s)
+  tab = open_pool()
+  tab.finger_down(css("canvas"), 100.0, 150.0)
+  expect is_blowing(tab)
+  tab.cancel_touch()
+  expect not is_blowing(tab)
+}
+
+// A hold blows at least 30 units a second. The first wait lets the mother's first breath go by.
+fn is_blowing(tab: BrowserTab) -> Bool {
+  wait(1s)
+  before = numbers(tab, ".ledger")[0]
+  wait(1s)
+  numbers(tab, ".ledger")[0] - before >= 30
+}
