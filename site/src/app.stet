@@ -30,7 +30,7 @@ view Page() {
       on.pointerdown={session.press(event)}
       on.pointermove={session.drag(event)}
       on.pointerup={session.release(event)}
-      on.pointercancel={session.cancel_press()}
+      on.pointercancel={session.cancel_press(event)}
     ></canvas>
     if session.has_gpu == false {
       <p class="no-gpu">"This pool needs a browser that has WebGPU."</p>

@@ -40,7 +40,9 @@ pub fn release(event: PointerEvent) {
   if @pointer_id == event.id { @world.release() }
 }
 
-pub fn cancel_press() { @world.cancel_press() }
+pub fn cancel_press(event: PointerEvent) {
+  if @pointer_id == event.id { @world.cancel_press() }
+}
 
 pub fn obey(order: Order) { @world.obey(order) }
 
