@@ -75,6 +75,14 @@ test "a narrower window brings the jars in, and leaves the air as it was" {
   expect world.game.jars()[1].x.is_near(3.4, 0.001) and world.game.pool == before
 }
 
+test "a ring that was lined up by keyboard is flicked in view after the window narrows" {
+  var world = World(1.6, 1)
+  world.obey(:move(vec2(9, 0)))
+  world.resize(0.5)
+  world.obey(:flick)
+  expect world.game.pool.rings[0].center().x == 4.25
+}
+
 // A place runs from 0 to 100 across the window, and a drag can go beyond that.
 type Input =
   | press(x: i8, y: i8)
