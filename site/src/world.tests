@@ -123,3 +123,16 @@ test "whatever the viewer does, each bubble and whirl has a real place in the po
     }
   }
 }
+
+test "whatever the viewer was doing, the tail is still in view once the window is resized" (
+  inputs: [Input; 4],
+  width: u8,
+) {
+  var world = World(1.6, 1)
+  for input in inputs { give(edit world, input) }
+  give(edit world, :resize(width))
+
+  edge = world.camera.size.x / 2
+  if world.tail.aim is some(aim) { expect aim.at.x.abs() <= edge }
+  if world.tail.grip is some(grip) { expect grip.anchor.x.abs() <= edge }
+}
