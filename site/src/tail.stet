@@ -71,8 +71,18 @@ pub fn Tail.obey(edit self, edit game: Game, order: Order) {
     :flick => @flick(edit game, aim)
   }
 
-  aim.at.x = aim.at.x.clamp(-game.half_width, game.half_width)
   @aim = aim
+  @keep_within(game.half_width)
+}
+
+// A drag that has to be brought into view keeps its direction and its length.
+pub fn Tail.keep_within(edit self, half_width: F32) {
+  if edit @aim is some(aim) { aim.at.x = aim.at.x.clamp(-half_width, half_width) }
+  if edit @grip is some(grip) {
+    x = grip.anchor.x.clamp(-half_width, half_width)
+    grip.pointer.x += x - grip.anchor.x
+    grip.anchor.x = x
+  }
 }
 
 fn Tail.flick(edit self, edit game: Game, flick: Flick) {

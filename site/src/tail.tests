@@ -55,3 +55,11 @@ test "a tap blows one puff, and a hold a bubble every other step, where the pres
   held = after_gesture(Vec2.zero(), 60).pool.bubbles
   expect held.size == 24 and held.all(loose => (loose.at - vec2(1, 2)).length() <= 0.5)
 }
+
+test "a drag that's brought into view still flicks the same way, and as hard" {
+  var tail = Tail()
+  tail.press(vec2(9, 2))
+  tail.drag(vec2(9, 4))
+  tail.keep_within(4)
+  expect tail.grip?.flick() == Flick { at: vec2(4, 2), heading: vec2(0, 1) }
+}

@@ -29,6 +29,7 @@ pub fn World.new(aspect: F32, seed: Int) -> World {
 pub fn World.resize(edit self, aspect: F32) {
   @camera = framing.camera(aspect)
   @game.half_width = @camera.size.x / 2
+  @tail.keep_within(@game.half_width)
 }
 
 // `uv` runs from (0, 0) to (1, 1) across the window.
