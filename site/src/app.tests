@@ -164,6 +164,14 @@ test "the game can be won by keyboard, and started over" {
   expect advice(tab).starts_with("Hold in the shallows")
 }
 
+test "the keyboard can flick a gentle ring, which tires at once" {
+  set_time_limit(300s)
+  tab = open_pool()
+  for key in ["s", "s", "s", "b", "f"] { tab.press(key) }
+  wait(1s)
+  expect advice(tab).starts_with("It's tiring!")
+}
+
 test "the help opens and closes" {
   set_time_limit(300s)
   tab = open_pool()
