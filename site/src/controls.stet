@@ -17,6 +17,8 @@ const commands: List<Command<Order>> = [
   Command { id: :move(vec2(0, 0.5)), label: "Move down", keys: "down" },
   Command { id: :turn(0.26), label: "Turn clockwise", keys: "a" },
   Command { id: :turn(-0.26), label: "Turn counterclockwise", keys: "d" },
+  Command { id: :add_pull(400), label: "Make the flick stronger", keys: "w" },
+  Command { id: :add_pull(-400), label: "Make the flick gentler", keys: "s" },
 ]
 
 var listener = shortcuts.Listener()

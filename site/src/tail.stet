@@ -9,6 +9,8 @@ import ./rules/whirl { strongest_pull }
 const shortest_drag: F32 = 0.35
 const longest_drag: F32 = 1.4
 
+const weakest_pull = strongest_pull / 2
+
 // A press that's shorter than this is a tap, or the start of a flick.
 const steps_to_hold = 14
 const bubbles_in_a_tap = 8
@@ -26,7 +28,7 @@ pub type Tail {
 }
 
 // What the keyboard can ask of the tail. A turn is in radians.
-pub type Order = move(Vec2) | turn(F32) | blow | flick
+pub type Order = move(Vec2) | turn(F32) | add_pull(i16) | blow | flick
 
 pub fn Tail.new() -> Tail { Tail {} }
 
@@ -35,11 +37,11 @@ pub fn Grip.flick(self) -> Flick? {
   drag = @pointer - @anchor
   if drag.length() < shortest_drag { return none }
 
-  effort = mix(0.5, 1, smoothstep(shortest_drag, longest_drag, drag.length()))
+  effort = smoothstep(shortest_drag, longest_drag, drag.length())
   Flick {
     at: in_open_water(@anchor),
     heading: drag.normalize_or_zero(),
-    pull: (effort * strongest_pull).to_int_clamped(0, strongest_pull),
+    pull: mix(weakest_pull, strongest_pull, effort).to_int_clamped(0, strongest_pull),
   }
 }
 
@@ -67,6 +69,7 @@ pub fn Tail.obey(edit self, edit game: Game, order: Order) {
   match order {
     :move(by) => aim.at = in_open_water(aim.at + by)
     :turn(angle) => aim.heading = aim.heading.rotate(direction(angle))
+    :add_pull(more) => aim.pull = (aim.pull + more).clamp(weakest_pull, strongest_pull)
     :blow => puff(edit game, aim.at)
     :flick => @flick(edit game, aim)
   }

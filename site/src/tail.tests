@@ -41,6 +41,16 @@ test "keys move and turn the aim, which stays in the pool" {
   expect (game.pool.rings[0].heading() - vec2(-1, 0)).length() < 0.001
 }
 
+test "keys make a flick no weaker or stronger than a drag can" {
+  var tail = Tail(), game = Game(9, 1)
+  for more in [i16(-5000), 400, 5000] {
+    tail.obey(edit game, :add_pull(more))
+    tail.obey(edit game, :flick)
+  }
+
+  expect game.pool.rings.map(ring => ring.pull()) == [1600, 2000, 3200]
+}
+
 test "a drag from the sky or the sand flicks its ring in open water" {
   (pressed, flicked) = each((vec2(1, -2), vec2(1, 0.8)), (vec2(1, 9.7), vec2(1, 8.2)))
   var tail = Tail(), game = Game(9, 1)
