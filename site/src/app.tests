@@ -242,6 +242,24 @@ test "a game outlasts the help, the sound and a new size of window" {
   expect numbers(tab, ".score")[0] >= score >= 30 and numbers(tab, ".ledger")[0] >= blown
 }
 
+test "a game outlasts every key, each way of pressing, and a hidden tab" {
+  set_time_limit(300s)
+  tab = open_pool()
+  wait(7s)
+  (score, blown) = (numbers(tab, ".score")[0], numbers(tab, ".ledger")[0])
+  for key in "b f left right up down a d w s space enter escape".split(' ') { tab.press(key) }
+  flick_down(tab, 4, 2.4)
+  tab.double_click(css("canvas"))
+  tab.right_click(css("canvas"))
+  tab.finger_down(css("canvas"), 100.0, 150.0)
+  tab.cancel_touch()
+  tab.hide()
+  wait(1m)
+  tab.show()
+  wait(100ms)
+  expect numbers(tab, ".score")[0] >= score >= 30 and numbers(tab, ".ledger")[0] > blown
+}
+
 test "a drag still flicks its ring if the browser cancels the touch of a resting palm" {
   set_time_limit(300s)
   tab = open_pool()
