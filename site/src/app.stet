@@ -19,6 +19,9 @@ claim never uses Pool.blow except [Game.blow, Game.leak_from_jars]
 claim never uses Pool.release except [gathering.step]
 claim never uses Pool.move_bubble except [Game.step]
 claim never uses Pool.move_whirl except [Game.step]
+claim never uses Pool.merge except [Game.step]
+claim never uses Pool.split except [Game.step]
+claim never uses Pool.feed except [Game.step]
 claim never uses Pool.surface except [motion.step]
 
 view Page() {

@@ -73,6 +73,24 @@ pub fn Game.step(edit self) -> List<Event> {
   claim before Pool.move_bubble(hoop: judge) { identical(judge, old @hoop) }
   claim before Pool.move_whirl(hoop: judge) { identical(judge, old @hoop) }
 
+  // Only a move scores, so no air jumps past that hoop by merging, splitting or being caught.
+  claim before Pool.merge(now, earlier, later) {
+    now.bubbles.get(earlier) is some(a)
+      and now.bubbles.get(later) is some(b)
+      and are_on_one_side(old @hoop, a.at, b.at)
+  }
+
+  claim before Pool.split(now, index, apart) {
+    now.bubbles.get(index) is some(whole)
+      and are_on_one_side(old @hoop, whole.at - apart, whole.at + apart)
+  }
+
+  claim before Pool.feed(now, id, index) {
+    now.bubbles.get(index) is some(loose)
+      and now.rings.get(id.ring) is some(catcher)
+      and are_on_one_side(old @hoop, loose.at, catcher.whirls[id.side].at)
+  }
+
   // Each point goes into the hoop, which gives way to the next only when it's full.
   spec earlier_points = old (@pool.tally.score - @filled)
   claim if @round == old @round { @filled == @pool.tally.score - earlier_points }
@@ -96,6 +114,10 @@ pub fn Game.step(edit self) -> List<Event> {
   }
 
   replace(edit @events, [])
+}
+
+spec fn are_on_one_side(hoop: Hoop, a: Vec2, b: Vec2) -> Bool {
+  (a.y < hoop.at.y) == (b.y < hoop.at.y)
 }
 
 fn Game.leak_from_jars(edit self) {
