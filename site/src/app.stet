@@ -5,6 +5,7 @@ import ./rules/game { Game }
 import ./rules/gathering
 import ./rules/motion
 import ./rules/pool { Pool }
+import ./rules/ring_motion
 import ./session
 import ./world { World }
 
@@ -14,11 +15,12 @@ claim never uses Game.new except [World.new]
 claim never uses World.new except [session.first_world, World.start_over]
 claim never uses World.start_over except [controls.StartOver]
 
-// Nothing goes around the claims on when air may come in, be passed, score or leave.
+// Nothing goes around the claims on when air may come in, travel, be passed, score or leave.
 claim never uses Pool.blow except [Game.blow, Game.leak_from_jars]
 claim never uses Pool.release except [gathering.step]
 claim never uses Pool.move_bubble except [Game.step]
 claim never uses Pool.move_whirl except [Game.step]
+claim never uses Pool.move_whirl except [ring_motion.step]
 claim never uses Pool.merge except [Game.step]
 claim never uses Pool.split except [Game.step]
 claim never uses Pool.feed except [Game.step]

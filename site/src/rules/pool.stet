@@ -75,6 +75,9 @@ pub proof fn score_never_passes_the_air_blown(pool: Pool) {
 pub fn Pool.blow(edit self, units: Size, at: Vec2) {
   claim @tally == Tally { ..old @tally, blown: @tally.blown }
   claim @tally.blown == old @tally.blown + units
+  claim if units > 0 and at.y <= floor_depth {
+    @bubbles.last() is some(new) and identical(new.at, at) and new.air.silver == units
+  }
 
   if units == 0 { return }
   @bubbles.push(Bubble { air: Air { silver: units }, at: above_floor(at) })
