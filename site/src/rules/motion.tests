@@ -1,6 +1,7 @@
 import random
 import shading { vec2 }
 import ./air { Air }
+import ./pool { WhirlId }
 import ./ring { Flick }
 
 const deep_hoop = Hoop { at: vec2(0, 7.4), radius: 1.6 }
@@ -62,12 +63,53 @@ test "a second ring takes the cargo from the first, and carries it through the h
   expect pool.tally.score == 20 and pool.tally.surfaced == Air { gold: 20 }
 }
 
+test "a fresh ring that's flicked on top of a tired one takes over a cargo of any size" (
+  size: u8,
+  pause: u8,
+  aside: i8,
+  ahead: i8,
+) {
+  var pool = Pool()
+  pool.flick(Flick { at: vec2(0, 2.2), heading: down })
+  for side in 0..=1 {
+    pool.blow(1 + size / 2, vec2(0, 2.2))
+    pool.feed(WhirlId { ring: 0, side }, 0)
+  }
+
+  _ = run(edit pool, 100 + Int(pause) / 2)
+  cargo = pool.held_units()
+
+  // It's up to 20 cm off, each way.
+  pool.flick(Flick {
+    at: pool.rings[0].center() + vec2(F32(aside), F32(ahead)) / 640,
+    heading: down,
+  })
+
+  _ = run(edit pool, 60)
+  expect pool.rings[1].units() >= cargo
+}
+
 test "a bubble floats out of a whirl that pulls less than it rises" {
   var pool = Pool()
   pool.flick(Flick { at: vec2(0, 6), heading: down, pull: 450 })
   pool.blow(1, pool.rings[0].whirls[0].at)
   _ = run(edit pool, 180)
   expect pool.held_units() == 0 and pool.bubbles[0].at.y < pool.rings[0].center().y - 1
+}
+
+test "a whirl whose pull only ties with a bubble's rise can't keep it circling" (x: i8, y: i8) {
+  units = each(1, 8, 16)
+  var pool = Pool()
+  pool.flick(Flick {
+    at: vec2(0, 5),
+    heading: each(down, -down, vec2(1, 0)),
+    pull: 440 + 20 * units,
+  })
+
+  pool.blow(units, pool.rings[0].whirls[0].at + vec2(F32(x), F32(y)) / 500)
+  _ = run(edit pool, 180)
+  expect pool.held_units() == 0
+  expect pool.bubbles.any(loose => (loose.at - pool.rings[0].whirls[0].at).length() > 0.36)
 }
 
 // Five rings chase 90 units down, at a hoop that's too wide for any air to go round.
