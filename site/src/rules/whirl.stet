@@ -10,7 +10,7 @@ const slowest_rise = 440
 const rise_per_unit = 20
 
 // How fast a bubble of this many units rises through still water.
-pub fn rise(units: Int) -> Int { slowest_rise + rise_per_unit * units }
+pub fn rise(units: Size) -> Int { slowest_rise + rise_per_unit * units }
 
 // Every bubble rises, so a whirl with no pull holds none.
 pub proof fn a_larger_bubble_rises_faster(smaller: Size, larger: Size) {
