@@ -131,3 +131,77 @@ test "in busy play, no air gets below the hoop without scoring" {
 
   expect pool.tally.score > 0
 }
+
+// ## Too many rings
+
+// Flicks a ring downward, too far from the others to feel them.
+fn flick_apart(edit pool: Pool) {
+  pool.flick(Flick { at: vec2(F32(pool.flicks) * 10 + 10, 4), heading: down })
+}
+
+fn load(edit pool: Pool, id: WhirlId, air: Air) {
+  if air.gold > 0 {
+    pool.blow(air.gold, deep_hoop.at - down)
+    _ = pool.move_bubble(pool.bubbles.size - 1, down, 2, deep_hoop)
+    pool.feed(id, pool.bubbles.size - 1)
+  }
+
+  if air.silver > 0 {
+    pool.blow(air.silver, pool.whirl(id).at)
+    pool.feed(id, pool.bubbles.size - 1)
+  }
+}
+
+// Rings that carry this much silver, oldest first.
+fn rings_carrying(silvers: [Size]) -> Pool {
+  var pool = Pool()
+  for index, silver in silvers {
+    flick_apart(edit pool)
+    load(edit pool, WhirlId { ring: index, side: index % 2 }, Air { silver })
+  }
+
+  pool
+}
+
+fn numbers(pool: Pool) -> List<Int> { pool.rings.map(left => left.number) }
+
+test "a ninth flick sends the oldest empty ring away, and leaves an older one its cargo" {
+  var pool = rings_carrying([50, 0, 0, 0, 0, 0, 0, 0])
+  var undisturbed = copy pool
+  flick_apart(edit pool)
+  _ = run(edit pool, 32)
+  _ = run(edit undisturbed, 32)
+  expect numbers(pool) == [0, 2, 3, 4, 5, 6, 7, 8] and pool.rings[0].silver() == 50
+  expect pool.rings[0].whirls.map(core => core.pull)
+    == undisturbed.rings[0].whirls.map(core => core.pull)
+}
+
+test "of eight loaded rings, the older of the two lightest goes, and its air comes loose" {
+  var pool = rings_carrying([30, 20, 5, 40, 5, 10, 25, 15])
+  flick_apart(edit pool)
+  _ = run(edit pool, 32)
+  expect numbers(pool) == [0, 1, 3, 4, 5, 6, 7, 8]
+  expect (pool.tally.blown, pool.loose_units(), pool.held_units()) == (150, 5, 145)
+}
+
+test "gold doesn't keep a ring from being sent away, and its score stays" {
+  var pool = rings_carrying([1, 0, 10, 10, 10, 10, 10, 10])
+  load(edit pool, WhirlId { ring: 1, side: 0 }, Air { gold: 40 })
+  expect pool.rings[1].gold() == 40 and pool.tally.score == 40
+  flick_apart(edit pool)
+  _ = run(edit pool, 32)
+  expect numbers(pool) == [0, 2, 3, 4, 5, 6, 7, 8] and pool.tally.score == 40
+}
+
+test "a ring that catches a bubble as it fades still goes, and no other goes in its place" {
+  catcher = each(0..3)
+  var pool = Pool()
+  for _ in 0..11 { flick_apart(edit pool) }
+  pool.blow(3, pool.rings[catcher].whirls[0].at)
+  _ = run(edit pool, 2)
+  expect pool.rings[catcher].silver() == 3
+
+  _ = run(edit pool, 30)
+  expect numbers(pool) == [3, 4, 5, 6, 7, 8, 9, 10]
+  expect pool.rings.all(left => left.pull() > 2700)
+}
