@@ -205,3 +205,29 @@ test "a ring that catches a bubble as it fades still goes, and no other goes in 
   expect numbers(pool) == [3, 4, 5, 6, 7, 8, 9, 10]
   expect pool.rings.all(left => left.pull() > 2700)
 }
+
+// There are few sizes of cargo, so that rings often tie.
+type Units = Int where 0 <= it <= 3
+data Turn { ring: u8, side: ring.Side, silver: Units, gold: Units, waits: Bool }
+
+test "in any play, each flick past eight sends away just the lightest of the rings that stay" (
+  turns: [Turn; 20],
+) {
+  var pool = Pool(), staying = List<Int>()
+  for turn in turns {
+    if staying.size == 8 {
+      lightest =
+        pool.rings.filter(it => staying.has(it.number)).sorted_by(it => (it.silver(), it.number))[0]
+      staying.retain(number => number != lightest.number)
+    }
+
+    staying.push(pool.flicks)
+    flick_apart(edit pool)
+    id = WhirlId { ring: Int(turn.ring) % pool.rings.size, side: turn.side }
+    load(edit pool, id, Air { silver: turn.silver, gold: turn.gold })
+    if turn.waits { _ = run(edit pool, 3) }
+  }
+
+  _ = run(edit pool, 32)
+  expect numbers(pool) == staying
+}
