@@ -8,6 +8,9 @@ import ./hoop { Hoop }
 import ./ring { Flick, Ring, Side }
 import ./whirl { Whirl, capacity }
 
+// No more rings than this stay, which limits the work in each frame.
+const most_rings = 8
+
 pub data Tally { blown: Int = 0, surfaced: Air = Air {}, score: Int = 0 }
 
 // Whether nothing that had been counted has been forgotten since.
@@ -34,6 +37,8 @@ pub type Pool {
   // No loose bubble is ever empty, or below the floor.
   claim every loose in @bubbles { not loose.air.is_empty() }
   claim every loose in @bubbles { not loose.at.y > floor_depth }
+  // Eight rings is the limit, not counting those that are going.
+  claim count_staying(@rings) <= 8
   // No count ever falls, and each has only its own ways to rise.
   claim every method { @tally.follows(old @tally) }
   claim every method except [blow] { @tally.blown == old @tally.blown }
@@ -51,6 +56,10 @@ spec fn all_gold(bubbles: [Bubble], rings: [Ring], tally: Tally) -> Int {
     + rings.sum(ring => ring.whirls[0].cargo.gold + ring.whirls[1].cargo.gold)
     + tally.surfaced.gold
 }
+
+spec fn silver_in(ring: Ring) -> Int { ring.whirls[0].cargo.silver + ring.whirls[1].cargo.silver }
+
+spec fn count_staying(rings: [Ring]) -> Int { rings.count(ring => not ring.is_sent_away) }
 
 pub fn Pool.new() -> Pool {
   claim result.tally.blown == 0
@@ -137,11 +146,54 @@ pub fn Pool.surface(edit self, index: Size) {
 
 // ## Rings
 
+// Adds a ring. If there's no room for it, another is sent away.
 pub fn Pool.flick(edit self, flick: Flick) {
+  spec before = old @rings
   claim @tally == old @tally
+
+  // The new ring goes last, so the list is oldest first. It stays, and takes the place of one other
+  // ring only if there were eight.
+  claim @rings.size == before.size + 1 and not @rings[before.size].is_sent_away
+  claim count_staying(@rings) == min(count_staying(before) + 1, 8)
+  claim every index, ring in before {
+    identical(@rings[index], ring)
+      or (is_next_to_go(before, index)
+        and identical(@rings[index], Ring { ..ring, is_sent_away: true }))
+  }
+
+  // No cargo is given up while a lighter one stays.
+  claim every gone, loaded in before {
+    every kept, other in before {
+      if @rings[gone].is_sent_away and not loaded.is_sent_away and not @rings[kept].is_sent_away {
+        silver_in(loaded) <= silver_in(other)
+      }
+    }
+  }
+
+  if @rings.count(ring => not ring.is_sent_away) >= most_rings and lightest(@rings) is some(index) {
+    @rings[index].is_sent_away = true
+  }
 
   @rings.push(Ring(flick, @flicks))
   @flicks += 1
+}
+
+// Whether this ring is staying, and each other that's staying has more silver, or as much and is
+// newer.
+spec fn is_next_to_go(rings: [Ring], index: Int) -> Bool {
+  rings.get(index) is some(ring)
+    and not ring.is_sent_away
+    and every other_index, other in rings {
+      other.is_sent_away
+        or silver_in(ring) < silver_in(other)
+        or (silver_in(ring) == silver_in(other) and index <= other_index)
+    }
+}
+
+// The position of the first ring with the least silver, among those that are staying.
+fn lightest(rings: [Ring]) -> Size? {
+  least = try rings.filter(ring => not ring.is_sent_away).map(ring => ring.silver()).min()
+  rings.find_where(ring => not ring.is_sent_away and ring.silver() == least)
 }
 
 // Returns the points that the move earns.

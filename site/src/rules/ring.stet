@@ -16,8 +16,9 @@ pub fn turn(side: Side) -> F32 {
 // A stroke of a tail, which makes one ring. `heading` has a length of 1.
 pub data Flick { at: Vec2, heading: Vec2, pull: Pull = whirl.strongest_pull }
 
-// `number` counts the rings that came before it, and `age` is in seconds.
-pub data Ring { whirls: [Whirl; 2], number: Int, age: F32 = 0 }
+// `number` counts the rings that came before it, and `age` is in seconds. A ring that was sent away
+// to make room for another fades in a moment.
+pub data Ring { whirls: [Whirl; 2], number: Int, age: F32 = 0, is_sent_away: Bool = false }
 
 pub fn Ring.new(flick: Flick, number: Int) -> Ring {
   arm = flick.heading.perpendicular() * (span / 2)

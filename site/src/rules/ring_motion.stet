@@ -9,9 +9,6 @@ import ./pool { Pool, WhirlId }
 import ./ring { Ring, Side, span, turn }
 import ./whirl { Whirl, meters_a_second }
 
-// With more rings than this, the oldest fade in a moment, which limits the work in each frame.
-const most_rings = 8
-
 // Each unit of cargo lifts its ring by this many meters a second.
 const lift_per_unit: F32 = 0.003
 
@@ -21,13 +18,12 @@ pub fn step(edit pool: Pool, hoop: Hoop, edit events: List<Event>) {
 
   eddies = flow.eddies_of(pool.rings)
   for index, ring in copy pool.rings {
-    is_crowded_out = index < pool.rings.size - most_rings
     for side, whirl in ring.whirls {
       id = WhirlId { ring: index, side }
       to = within_water(whirl.at + velocity_of(ring, side, eddies) * step_seconds)
       points = pool.move_whirl(id, to, hoop)
       if points > 0 { events.push(:scored(to, points)) }
-      pool.fade(id, pull_lost(whirl, is_crowded_out))
+      pool.fade(id, pull_lost(whirl, ring.is_sent_away))
     }
 
     pool.age_ring(index, step_seconds)
@@ -55,6 +51,6 @@ fn velocity_of(ring: Ring, side: Side, eddies: [Eddy]) -> Vec2 {
 fn within_water(at: Vec2) -> Vec2 { vec2(at.x, at.y.clamp(0, floor_depth - core_radius)) }
 
 // A whirl loses half of its pull in about two seconds, unless it breaks on the surface.
-fn pull_lost(whirl: Whirl, is_crowded_out: Bool) -> Size {
-  if is_crowded_out or whirl.at.y < core_radius { 100 } else { 1 + whirl.pull / 200 }
+fn pull_lost(whirl: Whirl, is_sent_away: Bool) -> Size {
+  if is_sent_away or whirl.at.y < core_radius { 100 } else { 1 + whirl.pull / 200 }
 }

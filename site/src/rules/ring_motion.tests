@@ -37,7 +37,7 @@ test "a ring breaks on the surface, and spreads on the floor" {
   expect pool.rings[0].center().y < floor_depth and pool.rings[0].arm().length() > 0.9
 }
 
-test "when there are too many rings, the oldest go" {
+test "when there are too many empty rings, the oldest go" {
   var pool = Pool()
   for k in 0..11 {
     pool.flick(Flick { at: vec2(F32(k) * 4, 4), heading: vec2(0, 1) })
