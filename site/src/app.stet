@@ -26,6 +26,10 @@ claim never uses Pool.split except [Game.step]
 claim never uses Pool.feed except [Game.step]
 claim never uses Pool.surface except [motion.step]
 
+// Nothing goes around the claims on how fast a ring fades.
+claim never uses Pool.fade except [Game.step]
+claim never uses Game.step except [World.step]
+
 view Page() {
   <main class="dark" on.keydown={controls.press_key(event)}>
     <canvas

@@ -59,6 +59,9 @@ pub fn World.start_over(edit self, seed: Int) {
 
 // Moves on by one step, and returns what happened in it.
 pub fn World.step(edit self) -> List<Event> {
+  // A second step of the game would fade its rings twice as fast.
+  claim Game.step.calls.size == 1
+
   if @tail.grip is not none { @pod.make_way() }
   if @pod.is_playing() { @tail.cancel() }
   @tail.step(edit @game)

@@ -8,6 +8,7 @@ import ./hoop { Hoop }
 import ./motion
 import ./pool { Pool }
 import ./ring { Flick }
+import ./spin { spins, spins_a_step_later }
 
 // A full hoop stays for this many steps, so that the rest of a cargo can follow through it.
 const steps_to_linger = 150
@@ -32,6 +33,8 @@ pub type Game {
   // Only points fill a hoop.
   claim 0 <= @filled <= @pool.tally.score
   claim every pub method except [step] { @round == old @round and @filled == old @filled }
+  // Only a step weakens a ring, and only a flick sends one away.
+  claim every method except [step, flick] { spins(@pool.rings) == spins(old @pool.rings) }
 
 pub fn Game.new(half_width: F32, seed: Int) -> Game {
   Game { half_width, hoop: course.hoop_for(0, 0, half_width), rng: random.new(seed) }
@@ -90,6 +93,9 @@ pub fn Game.step(edit self) -> List<Event> {
       and now.rings.get(id.ring) is some(catcher)
       and are_on_one_side(old @hoop, loose.at, catcher.whirls[id.side].at)
   }
+
+  // Every whirl fades by just its pace, and no ring is dropped early, sent away or called back.
+  claim spins(@pool.rings) == spins_a_step_later(old @pool.rings)
 
   // Each point goes into the hoop, which gives way to the next only when it's full.
   spec earlier_points = old (@pool.tally.score - @filled)

@@ -5,10 +5,14 @@ import ./gathering
 import ./hoop { Hoop }
 import ./pool { Pool }
 import ./ring_motion
+import ./spin { spins, spins_a_step_later }
 
 pub fn step(edit pool: Pool, hoop: Hoop, edit events: List<Event>) {
   // However the air moves, no more is made.
   claim pool.tally.blown == old pool.tally.blown
+
+  // Bubbles and passes take nothing from a ring's spin.
+  claim spins(pool.rings) == spins_a_step_later(old pool.rings)
 
   // No air leaves from under water.
   claim before Pool.surface(now, index) {

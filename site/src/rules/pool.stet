@@ -6,6 +6,7 @@ import ./basin { above_floor, floor_depth }
 import ./bubble { Bubble }
 import ./hoop { Hoop }
 import ./ring { Flick, Ring, Side }
+import ./spin { spins }
 import ./whirl { Whirl, capacity }
 
 // No more rings than this stay, which limits the work in each frame.
@@ -44,6 +45,8 @@ pub type Pool {
   claim every method except [blow] { @tally.blown == old @tally.blown }
   claim every method except [surface] { @tally.surfaced == old @tally.surfaced }
   claim every method except [move_bubble, move_whirl] { @tally.score == old @tally.score }
+  // Nothing else weakens a ring, takes it out or sends it away.
+  claim every method except [fade, drop_spent_rings, flick] { spins(@rings) == spins(old @rings) }
 
 spec fn all_silver(bubbles: [Bubble], rings: [Ring], tally: Tally) -> Int {
   bubbles.sum(bubble => bubble.air.silver)
@@ -181,13 +184,11 @@ pub fn Pool.flick(edit self, flick: Flick) {
 // Whether this ring is staying, and each other that's staying has more silver, or as much and is
 // newer.
 spec fn is_next_to_go(rings: [Ring], index: Int) -> Bool {
-  rings.get(index) is some(ring)
-    and not ring.is_sent_away
-    and every other_index, other in rings {
-      other.is_sent_away
-        or silver_in(ring) < silver_in(other)
-        or (silver_in(ring) == silver_in(other) and index <= other_index)
-    }
+  rings.get(index) is some(ring) and not ring.is_sent_away and every other_index, other in rings {
+    other.is_sent_away
+      or silver_in(ring) < silver_in(other)
+      or (silver_in(ring) == silver_in(other) and index <= other_index)
+  }
 }
 
 // The position of the first ring with the least silver, among those that are staying.
@@ -251,6 +252,7 @@ pub fn Pool.fade(edit self, id: WhirlId, loss: Size) {
 // A ring that has no pull left can't be holding any air, so none goes with it.
 pub fn Pool.drop_spent_rings(edit self) {
   claim @tally == old @tally
+  claim spins(@rings) == spins(old @rings).filter(spin => spin.pulls != (0, 0))
 
   @rings.retain(ring => ring.pull() > 0)
 }

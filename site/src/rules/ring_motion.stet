@@ -7,18 +7,41 @@ import ./flow { Eddy, core_radius }
 import ./hoop { Hoop }
 import ./pool { Pool, WhirlId }
 import ./ring { Ring, Side, span, turn }
+import ./spin { pull_a_step_later, spin_a_step_later, spin_of, spins, spins_a_step_later }
 import ./whirl { Whirl, meters_a_second }
 
 // Each unit of cargo lifts its ring by this many meters a second.
 const lift_per_unit: F32 = 0.003
 
 pub fn step(edit pool: Pool, hoop: Hoop, edit events: List<Event>) {
+  // Each whirl fades by just its pace, and a ring goes only once it's spent.
+  claim spins(pool.rings) == spins_a_step_later(old pool.rings)
+
   // No whirl travels into the sky or the sand.
   claim before Pool.move_whirl(to: place) { not (place.y < 0 or place.y > floor_depth) }
 
   eddies = flow.eddies_of(pool.rings)
   for index, ring in copy pool.rings {
+    invariant pool.rings.size == old pool.rings.size
+    invariant every k, was in old pool.rings {
+      if k < index {
+        spin_of(pool.rings[k]) == spin_a_step_later(was)
+      } else {
+        identical(pool.rings[k], was)
+      }
+    }
+
+    spec before = pool.rings
     for side, whirl in ring.whirls {
+      invariant pool.rings.size == before.size
+      invariant every k, was in before { k == index or identical(pool.rings[k], was) }
+      invariant pool.rings[index].number == ring.number
+        and pool.rings[index].is_sent_away == ring.is_sent_away
+      invariant every k, was in ring.whirls {
+        pool.rings[index].whirls[k].pull
+          == (if k < side { pull_a_step_later(ring, was) } else { was.pull })
+      }
+
       id = WhirlId { ring: index, side }
       to = within_water(whirl.at + velocity_of(ring, side, eddies) * step_seconds)
       points = pool.move_whirl(id, to, hoop)
@@ -29,6 +52,7 @@ pub fn step(edit pool: Pool, hoop: Hoop, edit events: List<Event>) {
     pool.age_ring(index, step_seconds)
   }
 
+  prove spins(pool.rings) == (old pool.rings).map(spin_a_step_later)
   pool.drop_spent_rings()
 }
 

@@ -58,3 +58,22 @@ test "a cargo lifts its ring" {
   run(edit pool, 60)
   expect pool.rings[0].age.is_near(1, 0.001) and pool.rings[0].center().y.is_near(3.7, 0.05)
 }
+
+test "the strongest ring fades at the steady pace, by either jar or between, loaded or not" {
+  (x, units) = (each(F32(-7), 0, 7), each(0, 40))
+  var pool = Pool()
+  pool.flick(Flick { at: vec2(x, 2.2), heading: vec2(0, 1) })
+  for side in 0..=1 {
+    if units > 0 {
+      pool.blow(units, vec2(x, 2.2))
+      pool.feed(WhirlId { ring: 0, side }, 0)
+    }
+  }
+
+  for (steps, pull) in [(30, 2740), (30, 2343), (60, 1709)] {
+    run(edit pool, steps)
+    expect pool.rings[0].whirls.all(core => core.pull == pull)
+  }
+
+  expect pool.held_units() == 2 * units
+}
