@@ -308,3 +308,44 @@ fn is_blowing(tab: BrowserTab) -> Bool {
   wait(1s)
   numbers(tab, ".ledger")[0] - before >= 30
 }
+
+// ## Starting over
+
+fn start_over_button() -> Text { css(".tools [aria-label='Start over']") }
+
+fn confirm_start_over(tab: BrowserTab) { tab.click(css("dialog button", text: "Start over")) }
+
+fn is_asking(tab: BrowserTab) -> Bool { tab.is_visible("Keep playing") }
+
+fn points(tab: BrowserTab) -> Int { numbers(tab, ".score")[0] }
+
+test "Start over asks before it wipes a score, and Space, Enter and Escape all keep playing" {
+  set_time_limit(300s)
+  tab = open_pool()
+  expect becomes_true(10s, () => points(tab) >= 33)
+  for key in ["space", "enter", "escape"] {
+    tab.click(start_over_button())
+    expect points(tab) >= 33
+    expect tab.texts(css("dialog button")) == ["Keep playing", "Start over"]
+    expect is_asking(tab) and tab.is_focused("Keep playing")
+    tab.press(key)
+    expect not is_asking(tab) and points(tab) >= 33
+  }
+
+  tab.click(start_over_button())
+  confirm_start_over(tab)
+  expect not is_asking(tab)
+  expect tab.texts(css(".scoreboard p")) == ["0 scored", "Hoop 1: 0 of 30"]
+}
+
+test "with no score, one click starts over, and Space doesn't do it again" {
+  set_time_limit(300s)
+  tab = open_pool()
+  tab.press("b")
+  expect numbers(tab, ".ledger")[0] >= 8
+  tab.click(start_over_button())
+  expect not is_asking(tab) and numbers(tab, ".ledger")[0] == 0
+
+  for key in ["b", "space", "enter"] { tab.press(key) }
+  expect numbers(tab, ".ledger")[0] >= 8
+}
