@@ -1,4 +1,5 @@
 import browser
+import widgets/dialog
 import ./controls
 import ./hud
 import ./rules/game { Game }
@@ -14,6 +15,11 @@ claim never uses Pool.new except [Game.new]
 claim never uses Game.new except [World.new]
 claim never uses World.new except [session.first_world, World.start_over]
 claim never uses World.start_over except [controls.StartOver]
+
+// A score is never wiped unless the viewer has said yes to that very click.
+claim before World.start_over(ending) {
+  ending.game.pool.tally.score == 0 or dialog.confirm returned true
+}
 
 // Nothing goes around the claims on when air may come in, travel, be passed, score or leave.
 claim never uses Pool.blow except [Game.blow, Game.leak_from_jars]
