@@ -39,6 +39,8 @@ claim never uses Game.step except [World.step]
 view Page() {
   <main class="dark" on.keydown={controls.press_key(event)}>
     <canvas
+      id="pool"
+      tabindex="-1"
       role="img"
       aria-label="A slice through a dolphin's pool. Hold still to blow bubbles, and drag to flick a ring that carries them down to the hoop."
       on.mount={session.show_on(element)}
@@ -54,5 +56,6 @@ view Page() {
       <controls.Toolbar/>
       <hud.Captions/>
     }
+    <dialog.ConfirmDialog/>
   </main>
 }

@@ -159,7 +159,8 @@ test "the game can be won by keyboard, and started over" {
   for key in ["down", "down", "down", "down", "f"] { tab.press(key) }
   expect becomes_true(5s, () => numbers(tab, ".score")[0] >= 16)
 
-  tab.click("Start over")
+  tab.click(start_over_button())
+  confirm_start_over(tab)
   expect tab.texts(css(".scoreboard p")) == ["0 scored", "Hoop 1: 0 of 30"]
   expect advice(tab).starts_with("Hold in the shallows")
 }
@@ -348,4 +349,25 @@ test "with no score, one click starts over, and Space doesn't do it again" {
 
   for key in ["b", "space", "enter"] { tab.press(key) }
   expect numbers(tab, ".ledger")[0] >= 8
+}
+
+test "the game's keys do nothing while Start over asks, even after a click beside the question" {
+  set_time_limit(300s)
+  tab = open_pool()
+  expect becomes_true(10s, () => points(tab) > 0)
+  tab.click(start_over_button())
+  blown = numbers(tab, ".ledger")[0]
+  for key in ["b", "f"] { tab.press(key) }
+  tab.point_at(css("dialog"), -20.0, 20.0)
+  tab.pointer_down()
+  tab.pointer_up()
+  for key in "b f left right up down a d w s".split(' ') { tab.press(key) }
+  expect is_asking(tab) and numbers(tab, ".ledger")[0] == blown
+
+  // Any of those keys would have made the dolphins give way.
+  tab.click("Keep playing")
+  expect becomes_true(5s, () => advice(tab).starts_with("The dolphins are playing."))
+  blown_since = numbers(tab, ".ledger")[0]
+  tab.press("b")
+  expect numbers(tab, ".ledger")[0] >= blown_since + 8 and points(tab) > 0
 }

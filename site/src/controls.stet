@@ -48,7 +48,27 @@ pub view Toolbar() {
 }
 
 view StartOver() {
-  <Tool label="Start over" icon={icons.rotate_ccw} on.click={session.start_over()}/>
+  action start_over() {
+    skip if running
+
+    if session.world.game.pool.tally.score > 0 {
+      is_sure = await dialog.confirm(
+        "Start over?",
+        detail: "Your score and all of the air will be lost.",
+        accept: "Start over",
+        decline: "Keep playing",
+        is_destructive: true,
+      )
+      if not is_sure { return }
+    }
+
+    session.start_over()
+
+    // If the button kept the focus, Space would wipe the new game too.
+    Window.focus("pool")
+  }
+
+  <Tool label="Start over" icon={icons.rotate_ccw} on.click={start_over()}/>
 }
 
 view Tool(label: Str, icon: icons.Drawing, ...button) {
