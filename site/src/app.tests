@@ -371,3 +371,51 @@ test "the game's keys do nothing while Start over asks, even after a click besid
   tab.press("b")
   expect numbers(tab, ".ledger")[0] >= blown_since + 8 and points(tab) > 0
 }
+
+// ## Leaving the page
+
+fn leave_and_come_back(tab: BrowserTab) {
+  tab.hide()
+  wait(1s)
+  tab.show()
+}
+
+test "hiding the page ends a hold, and a new press blows as usual" {
+  set_time_limit(300s)
+  tab = open_pool()
+  point(tab, 4, 2.4)
+  tab.pointer_down()
+  wait(1s)
+  leave_and_come_back(tab)
+  expect not is_blowing(tab)
+
+  tab.pointer_up()
+  tab.pointer_down()
+  expect is_blowing(tab)
+}
+
+test "hiding the page ends a drag with no ring, and a new drag flicks as usual" {
+  set_time_limit(300s)
+  tab = open_pool()
+  point(tab, 4, 2.4)
+  tab.pointer_down()
+  wait(1s)
+  point(tab, 4, 4.4)
+  leave_and_come_back(tab)
+  tab.pointer_up()
+  wait(1s)
+  expect advice(tab).starts_with("Hold in the shallows")
+
+  flick_down(tab, 4, 2.4, hold: 1s)
+  wait(1s)
+  expect advice(tab).starts_with("The ring has the air.")
+}
+
+test "a long touch goes on blowing when the browser asks for its menu" {
+  set_time_limit(300s)
+  tab = open_pool()
+  tab.finger_down(css("canvas"), 100.0, 150.0)
+  wait(500ms)
+  tab.fire_event(css("canvas"), "contextmenu")
+  expect is_blowing(tab)
+}
