@@ -419,3 +419,40 @@ test "a long touch goes on blowing when the browser asks for its menu" {
   tab.fire_event(css("canvas"), "contextmenu")
   expect is_blowing(tab)
 }
+
+type Gesture = tap | hold | drag
+
+test "a press of any kind is over once the page has been hidden, though it's dragged or let go" {
+  set_time_limit(600s)
+  (gesture, is_touch) = (each(Gesture.all), each(false, true))
+  tab = open_pool()
+  for key in ["b", "b"] { tab.press(key) }
+  point(tab, 0, 2.4)
+  if is_touch { tab.finger_down(css("canvas"), 288.0, 138.0) } else { tab.pointer_down() }
+  if gesture is :hold { wait(500ms) }
+  if gesture is :drag { drag_down(tab, is_touch) }
+  leave_and_come_back(tab)
+
+  blown = numbers(tab, ".ledger")[0]
+  if gesture is :hold { drag_down(tab, is_touch) }
+  if is_touch { tab.finger_up() } else { tab.pointer_up() }
+  expect numbers(tab, ".ledger")[0] == blown
+
+  // A ring would have gathered the air that the keys blew.
+  wait(1s)
+  expect advice(tab).starts_with("Hold in the shallows")
+}
+
+fn drag_down(tab: BrowserTab, is_touch: Bool) {
+  if is_touch { tab.finger_move(css("canvas"), 288.0, 198.0) } else { point(tab, 0, 4.4) }
+}
+
+test "the keyboard's aim outlasts a hidden page" {
+  set_time_limit(300s)
+  tab = open_pool()
+  for key in ["s", "s", "s"] { tab.press(key) }
+  leave_and_come_back(tab)
+  for key in ["b", "f"] { tab.press(key) }
+  wait(1s)
+  expect advice(tab).starts_with("It's tiring!")
+}
