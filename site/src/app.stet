@@ -48,6 +48,7 @@ view Page() {
       on.pointermove={session.drag(event)}
       on.pointerup={session.release(event)}
       on.pointercancel={session.cancel_press(event)}
+      on.contextmenu={event.prevent_default()}
     ></canvas>
     if session.has_gpu == false {
       <p class="no-gpu">"This pool needs a browser that has WebGPU."</p>

@@ -44,6 +44,14 @@ pub fn cancel_press(event: PointerEvent) {
   if @pointer_id == event.id { @world.cancel_press() }
 }
 
+// A pointer that's let go in another tab is never reported.
+task cancel_press_when_hidden {
+  loop {
+    await Window.wait_for(["visibilitychange"])
+    if @world.tail.grip is not none { @world.cancel_press() }
+  }
+}
+
 pub fn obey(order: Order) { @world.obey(order) }
 
 pub fn start_over() { @world.start_over(new_seed()) }
