@@ -85,6 +85,18 @@ test "bubbles that were blown gather in a ring's cores, and go down with it" {
   expect not color(tab, 4, 4.3).is_silver()
 }
 
+test "a loaded ring keeps its cargo and its dye through ten flicks elsewhere" {
+  set_time_limit(1200s)
+  tab = open_pool()
+  flick_down(tab, 0, 2.4, hold: 1500ms)
+  wait(700ms)
+  for k in 0..10 { flick_down(tab, 7, 1.0 + F64(k) * 0.6) }
+  wait(700ms)
+  expect advice(tab).starts_with("The ring has the air.") and numbers(tab, ".ledger")[2] >= 50
+  look(tab)
+  expect colors_below(tab, 0, 4.7, 24).any(it => it.r > 90 and it.b > it.g + 30)
+}
+
 test "the mother and her calf each have a dark back and a pale belly" {
   set_time_limit(300s)
   tab = open_pool()
