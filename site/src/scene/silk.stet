@@ -14,14 +14,18 @@ const knots_per_thread = 256
 const threads_per_ring = 9
 const knots_per_ring = knots_per_thread * threads_per_ring
 
-// A new ring takes over the threads of the one that came this many before it.
+// There are this many sets of threads, which is more than the rings that can stay.
 const rings_with_threads = 10
 const lifetime: F32 = 9
 
 // A thread is drawn from each knot to the `next`, which is a position in the Buffer.
 data Knot { at: Vec2 = Vec2.zero(), next: u32 = 0, hue: Rgb = black, age: F32 = lifetime }
 
-pub type Silk { knots: gpu.Buffer<Knot> }
+// `owners` has the number of the ring that each set was last laid for.
+pub type Silk {
+  knots: gpu.Buffer<Knot>,
+  owners: List<Int?> = List.filled(rings_with_threads, none),
+}
 
 pub fn Silk.new() -> Silk {
   Silk { knots: gpu.Buffer.filled_by(knots_per_ring * rings_with_threads, _ => Knot {}) }
@@ -29,7 +33,7 @@ pub fn Silk.new() -> Silk {
 
 pub fn Silk.step(edit self, rings: [Ring], eddies: gpu.Buffer<Eddy>) {
   for ring in rings {
-    if ring.age <= step_seconds { @lay_threads(ring) }
+    if ring.age <= step_seconds { @lay_threads(ring, take_slot(edit @owners, ring, rings)) }
   }
 
   @knots.each((_, edit knot) => {
@@ -40,9 +44,21 @@ pub fn Silk.step(edit self, rings: [Ring], eddies: gpu.Buffer<Eddy>) {
   })
 }
 
+// New rings take the sets in turn, but pass over one whose ring is still staying.
+fn take_slot(edit owners: List<Int?>, ring: Ring, rings: [Ring]) -> u32 {
+  staying = rings.filter(other => other.number < ring.number and not other.is_sent_away)
+  var slot = ring.number.floor_mod(rings_with_threads)
+  for _ in 0..rings_with_threads {
+    if not staying.any(other => other.number == owners[slot]) { break }
+    slot = (slot + 1) % rings_with_threads
+  }
+
+  owners[slot] = ring.number
+  u32(slot)
+}
+
 // The threads start side by side, across the ring's path.
-fn Silk.lay_threads(edit self, ring: Ring) {
-  slot = u32(ring.number.floor_mod(rings_with_threads))
+fn Silk.lay_threads(edit self, ring: Ring, slot: u32) {
   (center, heading) = (ring.center(), ring.heading())
   (inner_hue, outer_hue) = (ring_look.hue(ring.number), ring_look.hue(ring.number + 2))
   @knots.each((index, edit knot) => {
