@@ -22,6 +22,7 @@ pub fn step(edit pool: Pool, hoop: Hoop, edit events: List<Event>) {
 
   eddies = flow.eddies_of(pool.rings)
   for index, ring in copy pool.rings {
+    // The rings before this one have faded once, and the rest haven't been touched.
     invariant pool.rings.size == old pool.rings.size
     invariant every k, was in old pool.rings {
       if k < index {
@@ -33,6 +34,7 @@ pub fn step(edit pool: Pool, hoop: Hoop, edit events: List<Event>) {
 
     spec before = pool.rings
     for side, whirl in ring.whirls {
+      // The same goes for this ring's two whirls.
       invariant pool.rings.size == before.size
       invariant every k, was in before { k == index or identical(pool.rings[k], was) }
       invariant pool.rings[index].number == ring.number
@@ -74,7 +76,8 @@ fn velocity_of(ring: Ring, side: Side, eddies: [Eddy]) -> Vec2 {
 
 fn within_water(at: Vec2) -> Vec2 { vec2(at.x, at.y.clamp(0, floor_depth - core_radius)) }
 
-// A whirl loses half of its pull in about two seconds, unless it breaks on the surface.
+// A whirl loses half of its pull in about two seconds, unless it breaks on the surface or its ring
+// was sent away.
 fn pull_lost(whirl: Whirl, is_sent_away: Bool) -> Size {
   if is_sent_away or whirl.at.y < core_radius { 100 } else { 1 + whirl.pull / 200 }
 }
