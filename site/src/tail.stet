@@ -89,6 +89,7 @@ pub fn Tail.keep_within(edit self, half_width: F32) {
 }
 
 fn Tail.flick(edit self, edit game: Game, flick: Flick) {
+  if not game.can_flick() { return }
   game.flick(flick)
   @stroke = Stroke { flick }
 }

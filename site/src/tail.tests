@@ -73,3 +73,12 @@ test "a drag that's brought into view still flicks the same way, and as hard" {
   tail.keep_within(4)
   expect tail.grip?.flick() == Flick { at: vec2(4, 2), heading: vec2(0, 1) }
 }
+
+test "with no flick left, a drag makes no ring, no stroke and no puff" {
+  var tail = Tail(), game = Game(9, 1, trial: :first)
+  for _ in 0..3 { game.flick(Flick { at: vec2(0, 4), heading: vec2(0, 1) }) }
+  tail.press(vec2(1, 2))
+  tail.drag(vec2(1, 5))
+  tail.release(edit game)
+  expect game.pool.rings.size == 3 and tail.stroke is none and game.breath() == 100
+}

@@ -1,4 +1,5 @@
-// The game: a pool, two jars that leak air into it, and one hoop after another to fill.
+// The game: a pool, two jars that leak air into it, and one hoop after another to fill. In a
+// trial, there's just one breath, a few flicks and one hoop.
 import random { Rng }
 import shading { Vec2, mix, vec2 }
 import ./basin { shallows, step_seconds }
@@ -9,6 +10,7 @@ import ./motion
 import ./pool { Pool }
 import ./ring { Flick }
 import ./spin { spins, spins_a_step_later }
+import ./trial { Trial, full_breath }
 
 // A full hoop stays for this many steps, so that the rest of a cargo can follow through it.
 const steps_to_linger = 150
@@ -16,9 +18,10 @@ const steps_to_linger = 150
 // The jars take turns. Each gurgles once in this many steps.
 const jar_period = 420
 
-// `filled` is the points that have been scored in this round.
+// `filled` is the points that have been scored in this round. The open pool has no `trial`.
 pub type Game {
   pub half_width: F32,
+  pub readonly trial: Trial?,
   pub readonly pool: Pool = Pool(),
   pub readonly hoop: Hoop,
   pub readonly round: Size = 0,
@@ -35,16 +38,28 @@ pub type Game {
   claim every pub method except [step] { @round == old @round and @filled == old @filled }
   // Only a step weakens a ring, and only a flick sends one away.
   claim every method except [step, flick] { spins(@pool.rings) == spins(old @pool.rings) }
+  // A trial keeps to its breath and its flicks, and its hoop stays put.
+  claim every method { @trial == old @trial }
+  claim if @trial is some(rules) { @pool.tally.blown <= 100 and @pool.flicks <= rules.flicks }
+  claim if @trial is some(rules) { identical(@hoop, rules.hoop()) and @round == 0 }
 
-pub fn Game.new(half_width: F32, seed: Int) -> Game {
-  Game { half_width, hoop: course.hoop_for(0, 0, half_width), rng: random.new(seed) }
+pub fn Game.new(half_width: F32, seed: Int, trial: Trial? = none) -> Game {
+  hoop = trial?.hoop() else course.hoop_for(0, 0, half_width)
+  Game { half_width, trial, hoop, rng: random.new(seed) }
 }
 
 // The seconds that have passed. They start again every 110 minutes, before an F32 gets too coarse
 // to move things smoothly.
 pub fn Game.time(self) -> F32 { F32(@steps % (110 * 60 * 60)) * step_seconds }
 
-pub fn Game.goal(self) -> Int { course.goal(@round) }
+pub fn Game.goal(self) -> Int { @trial?.goal else course.goal(@round) }
+
+// The units that are still to be blown. It's none in the open pool, where air is endless.
+pub fn Game.breath(self) -> Int? { @trial.map(_ => full_breath - @pool.tally.blown) }
+
+pub fn Game.flicks_left(self) -> Int? { @trial.map(rules => rules.flicks - @pool.flicks) }
+
+pub fn Game.can_flick(self) -> Bool { @flicks_left() != 0 }
 
 pub fn Game.progress(self) -> F32 { min(F32(@filled) / F32(@goal()), 1) }
 
@@ -57,17 +72,32 @@ pub fn Game.jars(self) -> [Vec2; 2] {
 }
 
 pub fn Game.flick(edit self, flick: Flick) {
+  // A ring is refused only when a trial's flicks have all been used.
+  spec is_refused = old (@trial is some(rules) and @pool.flicks == rules.flicks)
+  claim if is_refused { identical(self, old self) } else { @pool.flicks == old @pool.flicks + 1 }
+
+  if not @can_flick() { return }
   @pool.flick(flick)
   @events.push(:flicked(flick))
 }
 
-// Blows one small bubble near this place, or in the shallows above it if it's any deeper.
+// Blows one small bubble near this place, or in the shallows above it if it's any deeper. In a
+// trial it's blown near the air spot, and is no larger than the breath that's left.
 pub fn Game.blow(edit self, near: Vec2) {
   claim before Pool.blow(at: place) { not place.y > shallows }
+  claim before Pool.blow(at: place) {
+    if old @trial is some(rules) { (place.x - rules.spot_x).abs() < 0.41 and place.y > 2.19 }
+  }
 
+  // Only an empty breath blows nothing.
+  claim (@pool.tally.blown == old @pool.tally.blown)
+    == (@trial is not none and old @pool.tally.blown == 100)
+
+  source = @trial?.spot() else near
   (x, y) = @rng.float32_pair()
-  at = vec2(near.x + (x - 0.5) * 0.8, near.y.clamp(0.9, shallows) - y * 0.3)
-  @pool.blow(1 + @rng.below(2), at)
+  at = vec2(source.x + (x - 0.5) * 0.8, source.y.clamp(0.9, shallows) - y * 0.3)
+  units = 1 + @rng.below(2)
+  @pool.blow(min(units, @breath() else units), at)
 }
 
 // Moves on by one step, and returns all that has happened since the last.
@@ -106,19 +136,16 @@ pub fn Game.step(edit self) -> List<Event> {
 
   claim if @round != old @round { @round == old @round + 1 and @filled == 0 }
 
+  // In a trial, the jars don't leak.
+  claim if @trial is not none { @pool.tally.blown == old @pool.tally.blown }
+
   @steps += 1
-  @leak_from_jars()
+  if @trial is none { @leak_from_jars() }
   score_before = @pool.tally.score
   motion.step(edit @pool, @hoop, edit @events)
   @filled += @pool.tally.score - score_before
   if @is_hoop_full() { @finish_round() }
-
-  home = course.hoop_for(@round, @time(), @half_width)
-  @hoop = Hoop {
-    at: @hoop.at + (home.at - @hoop.at) * 0.02,
-    radius: mix(@hoop.radius, home.radius, 0.02),
-  }
-
+  if @trial is none { @drift_hoop() }
   replace(edit @events, [])
 }
 
@@ -126,7 +153,18 @@ spec fn are_on_one_side(hoop: Hoop, a: Vec2, b: Vec2) -> Bool {
   (a.y < hoop.at.y) == (b.y < hoop.at.y)
 }
 
+fn Game.drift_hoop(edit self) {
+  proved require @trial is none
+
+  home = course.hoop_for(@round, @time(), @half_width)
+  @hoop = Hoop {
+    at: @hoop.at + (home.at - @hoop.at) * 0.02,
+    radius: mix(@hoop.radius, home.radius, 0.02),
+  }
+}
+
 fn Game.leak_from_jars(edit self) {
+  proved require @trial is none
   claim before Pool.blow(at: place) { not place.y > shallows }
 
   for index, mouth in @jars() {
@@ -140,5 +178,7 @@ fn Game.leak_from_jars(edit self) {
 fn Game.finish_round(edit self) {
   if @steps_full == 0 { @events.push(:filled(@hoop)) }
   @steps_full += 1
-  if @steps_full == steps_to_linger { (@round, @filled, @steps_full) = (@round + 1, 0, 0) }
+  if @steps_full == steps_to_linger and @trial is none {
+    (@round, @filled, @steps_full) = (@round + 1, 0, 0)
+  }
 }

@@ -91,3 +91,49 @@ test "a hoop is full at exactly its goal, and stays a while before the next begi
   score(edit game, 9)
   expect game.progress() == 0.2 and game.pool.tally.score == 39
 }
+
+// ## Trials
+
+test "each trial has the ticket's spot, hoop, flicks and goal, in any window" (width: u8) {
+  (index, spot, hoop, radius, flicks, goal) = each(
+    (0, vec2(0, 2.5), vec2(0, 7.4), F32(1.8), 3, 40),
+    (1, vec2(-2, 2.5), vec2(2, 7.4), F32(1.6), 4, 50),
+    (2, vec2(0, 2.5), vec2(0, 7.4), F32(1.4), 4, 60),
+    (3, vec2(3, 2.5), vec2(-2.5, 7), F32(1.2), 4, 70),
+    (4, vec2(3, 2.5), vec2(-2, 7.8), F32(1.2), 5, 80),
+  )
+
+  var game = Game(4.25 + F32(width) / 10, 1, trial: Trial.all[index])
+  _ = run(edit game, 60)
+  expect game.trial?.spot() == spot and game.hoop == Hoop { at: hoop, radius }
+  expect (game.breath(), game.flicks_left(), game.goal()) == (100, flicks, goal)
+}
+
+test "wherever a breath is blown, exactly 100 units appear around the spot" (
+  x: i8,
+  y: i8,
+  seed: u8,
+) {
+  rules = each(Trial.all)
+  var game = Game(9, seed, trial: rules)
+  for _ in 0..110 { game.blow(vec2(F32(x), F32(y))) }
+  expect game.pool.loose_units() == 100 and game.breath() == 0
+  expect game.pool.bubbles.all(loose => (loose.at - rules.spot()).length() <= 0.5)
+}
+
+test "a trial's fourth flick of three makes no ring, and no splash" {
+  var game = Game(9, 1, trial: :first)
+  for _ in 0..4 { game.flick(Flick { at: vec2(0, 4), heading: down }) }
+  expect game.pool.rings.size == 3 and game.flicks_left() == 0
+  expect game.step().count(happened => happened is :flicked(_)) == 3
+}
+
+test "a trial's hoop is crowned once, stays put when it's full, and goes on scoring" {
+  var game = Game(9, 1, trial: :first)
+  score(edit game, 39)
+  expect not game.is_hoop_full()
+  game.pool.blow(1, game.hoop.at - down * 0.001)
+  expect run(edit game, 600).count(happened => happened is :filled(_)) == 1
+  score(edit game, 9)
+  expect (game.round, game.pool.tally.score) == (0, 49) and game.hoop == Trial.first.hoop()
+}

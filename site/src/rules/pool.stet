@@ -40,6 +40,9 @@ pub type Pool {
   claim every loose in @bubbles { not loose.at.y > floor_depth }
   // Eight rings is the limit, not counting those that are going.
   claim count_staying(@rings) <= 8
+  // Every ring came from a flick that was counted.
+  claim @rings.size <= @flicks
+  claim every method except [flick] { @flicks == old @flicks }
   // No count ever falls, and each has only its own ways to rise.
   claim every method { @tally.follows(old @tally) }
   claim every method except [blow] { @tally.blown == old @tally.blown }
@@ -152,7 +155,7 @@ pub fn Pool.surface(edit self, index: Size) {
 // Adds a ring. If there's no room for it, another is sent away.
 pub fn Pool.flick(edit self, flick: Flick) {
   spec before = old @rings
-  claim @tally == old @tally
+  claim @tally == old @tally and @flicks == old @flicks + 1
 
   // The new ring goes last, so the list is oldest first. It stays, and takes the place of one other
   // ring only if there were eight.
