@@ -2,6 +2,7 @@
 import shading { Vec2, sin, vec2 }
 import ./basin { floor_depth, step_seconds }
 import ./bubble { Bubble }
+import ./current { Current, still }
 import ./event { Event }
 import ./flow { Eddy }
 import ./gathering
@@ -16,10 +17,11 @@ const seconds_to_break: F32 = 0.8
 // A new bubble doesn't merge for this long, so that it can get clear of the one that it left.
 const seconds_to_settle: F32 = 0.4
 
-pub fn step(edit pool: Pool, hoop: Hoop, edit events: List<Event>) {
+pub fn step(edit pool: Pool, hoop: Hoop, edit events: List<Event>, current: Current = still) {
   eddies = flow.eddies_of(pool.rings)
   for index in reverse 0..pool.bubbles.size {
-    velocity = velocity_of(pool.bubbles[index], pool, eddies)
+    velocity =
+      velocity_of(pool.bubbles[index], pool, eddies) + current.velocity_at(pool.bubbles[index].at)
     points = pool.move_bubble(index, velocity, step_seconds, hoop)
     bubble = pool.bubbles[index]
     if points > 0 { events.push(:scored(bubble.at, points)) }

@@ -4,6 +4,7 @@ import random { Rng }
 import shading { Vec2, mix, vec2 }
 import ./basin { shallows, step_seconds }
 import ./course
+import ./current { Current, still }
 import ./event { Event }
 import ./hoop { Hoop }
 import ./motion
@@ -60,6 +61,8 @@ pub fn Game.breath(self) -> Int? { @trial.map(_ => full_breath - @pool.tally.blo
 pub fn Game.flicks_left(self) -> Int? { @trial.map(rules => rules.flicks - @pool.flicks) }
 
 pub fn Game.can_flick(self) -> Bool { @flicks_left() != 0 }
+
+pub fn Game.current(self) -> Current { @trial?.current else still }
 
 pub fn Game.progress(self) -> F32 { min(F32(@filled) / F32(@goal()), 1) }
 
@@ -142,7 +145,7 @@ pub fn Game.step(edit self) -> List<Event> {
   @steps += 1
   if @trial is none { @leak_from_jars() }
   score_before = @pool.tally.score
-  motion.step(edit @pool, @hoop, edit @events)
+  motion.step(edit @pool, @hoop, edit @events, current: @current())
   @filled += @pool.tally.score - score_before
   if @is_hoop_full() { @finish_round() }
   if @trial is none { @drift_hoop() }

@@ -137,3 +137,31 @@ test "a trial's hoop is crowned once, stays put when it's full, and goes on scor
   score(edit game, 9)
   expect (game.round, game.pool.tally.score) == (0, 49) and game.hoop == Trial.first.hoop()
 }
+
+// Where a bubble and the two whirls of a ring are, a step after they were put at this depth.
+fn places_a_step_later(rules: Trial?, depth: F32) -> List<Vec2> {
+  var game = Game(9, 1, trial: rules)
+  game.pool.blow(3, vec2(-30, depth))
+  game.flick(Flick { at: vec2(0, depth), heading: down })
+  _ = game.step()
+  [game.pool.bubbles[0].at, game.pool.rings[0].whirls[0].at, game.pool.rings[0].whirls[1].at]
+}
+
+test "in trials 3 and 5, whirls and bubbles from 4 to 6 m deep go 1/60 m farther right in a step" {
+  rules = each(Trial.all)
+  depth = each(F32(3.9), 4, 5, 6, 6.1)
+  is_inside = depth != 3.9 and depth != 6.1
+  drift = vec2(if is_inside and rules is :third | :fifth { 1.0 / 60 } else { 0 }, 0)
+  without = places_a_step_later(none, depth)
+  for index, at in places_a_step_later(rules, depth) {
+    expect (at - without[index] - drift).length() < 0.00001
+  }
+}
+
+test "the strongest ring fades no faster in the current" {
+  var game = Game(9, 1, trial: :third)
+  game.flick(Flick { at: vec2(0, 4.5), heading: down })
+  _ = run(edit game, 30)
+  expect game.pool.rings[0].whirls.all(core => core.pull == 2740)
+  expect game.pool.rings[0].center().x.is_near(0.5, 0.001)
+}

@@ -1,5 +1,6 @@
 // One step of everything that moves in the pool.
 import ./bubble_motion
+import ./current { Current, still }
 import ./event { Event }
 import ./gathering
 import ./hoop { Hoop }
@@ -7,7 +8,7 @@ import ./pool { Pool }
 import ./ring_motion
 import ./spin { spins, spins_a_step_later }
 
-pub fn step(edit pool: Pool, hoop: Hoop, edit events: List<Event>) {
+pub fn step(edit pool: Pool, hoop: Hoop, edit events: List<Event>, current: Current = still) {
   // However the air moves, no more is made.
   claim pool.tally.blown == old pool.tally.blown
 
@@ -19,7 +20,7 @@ pub fn step(edit pool: Pool, hoop: Hoop, edit events: List<Event>) {
     now.bubbles.get(index) is some(bubble) and bubble.at.y <= 0
   }
 
-  ring_motion.step(edit pool, hoop, edit events)
-  bubble_motion.step(edit pool, hoop, edit events)
+  ring_motion.step(edit pool, hoop, edit events, current: current)
+  bubble_motion.step(edit pool, hoop, edit events, current: current)
   gathering.step(edit pool, hoop, edit events)
 }

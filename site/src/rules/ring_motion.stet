@@ -2,6 +2,7 @@
 // drives a ring forward, and lets one leapfrog through another.
 import shading { Vec2, vec2 }
 import ./basin { floor_depth, step_seconds }
+import ./current { Current, still }
 import ./event { Event }
 import ./flow { Eddy, core_radius }
 import ./hoop { Hoop }
@@ -13,7 +14,7 @@ import ./whirl { Whirl, meters_a_second }
 // Each unit of cargo lifts its ring by this many meters a second.
 const lift_per_unit: F32 = 0.003
 
-pub fn step(edit pool: Pool, hoop: Hoop, edit events: List<Event>) {
+pub fn step(edit pool: Pool, hoop: Hoop, edit events: List<Event>, current: Current = still) {
   // Each whirl fades by just its pace, and a ring goes only once it's spent.
   claim spins(pool.rings) == spins_a_step_later(old pool.rings)
 
@@ -45,7 +46,8 @@ pub fn step(edit pool: Pool, hoop: Hoop, edit events: List<Event>) {
       }
 
       id = WhirlId { ring: index, side }
-      to = within_water(whirl.at + velocity_of(ring, side, eddies) * step_seconds)
+      velocity = velocity_of(ring, side, eddies) + current.velocity_at(whirl.at)
+      to = within_water(whirl.at + velocity * step_seconds)
       points = pool.move_whirl(id, to, hoop)
       if points > 0 { events.push(:scored(to, points)) }
       pool.fade(id, pull_lost(whirl, ring.is_sent_away))

@@ -1,18 +1,19 @@
 // The five trials. Each is played on one breath, with a few flicks and a hoop that stays put.
 import shading { Vec2, vec2 }
 import ./basin { shallows }
+import ./current { Current, flowing, still }
 import ./hoop { Hoop }
 
 // The units of air that a trial starts with.
 pub const full_breath = 100
 
 // Measures are in meters, and x runs rightward from the middle. `depth` and `width` are the hoop's.
-pub table Trial | spot_x: F32 | hoop_x: F32 | depth: F32 | width: F32 | has_current: Bool | flicks: Size | goal: Size {
-  first  | 0  | 0    | 7.4 | 3.6 | false | 3 | 40
-  second | -2 | 2    | 7.4 | 3.2 | false | 4 | 50
-  third  | 0  | 0    | 7.4 | 2.8 | true  | 4 | 60
-  fourth | 3  | -2.5 | 7   | 2.4 | false | 4 | 70
-  fifth  | 3  | -2   | 7.8 | 2.4 | true  | 5 | 80
+pub table Trial | spot_x: F32 | hoop_x: F32 | depth: F32 | width: F32 | current: Current | flicks: Size | goal: Size {
+  first  | 0  | 0    | 7.4 | 3.6 | still | 3 | 40
+  second | -2 | 2    | 7.4 | 3.2 | still | 4 | 50
+  third  | 0  | 0    | 7.4 | 2.8 | flowing | 4 | 60
+  fourth | 3  | -2.5 | 7   | 2.4 | still | 4 | 70
+  fifth  | 3  | -2   | 7.8 | 2.4 | flowing | 5 | 80
 }
 
 pub fn Trial.number(self) -> Int { Int(self) + 1 }
