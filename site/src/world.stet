@@ -4,6 +4,7 @@ import ./life/pod { Pod }
 import ./life/shoal { Shoal }
 import ./rules/event { Event }
 import ./rules/game { Game }
+import ./rules/trial { Trial }
 import ./scene/framing
 import ./scene/splashes { Splashes }
 import ./tail { Order, Tail }
@@ -12,18 +13,21 @@ pub type World {
   pub readonly camera: Camera2d,
   pub readonly game: Game,
   pub readonly tail: Tail = Tail(),
-  pub readonly pod: Pod = Pod(),
+  pub readonly pod: Pod,
   pub readonly shoal: Shoal,
   pub readonly splashes: Splashes = Splashes(),
 }
   // The tail and the dolphins are handed the game, but can't lose its score or its air.
   claim every method except [start_over] { @game.pool.tally.follows(old @game.pool.tally) }
+  claim every method { @game.trial == old @game.trial }
 
 // `aspect` is the window's width over its height.
-pub fn World.new(aspect: F32, seed: Int) -> World {
+pub fn World.new(aspect: F32, seed: Int, trial: Trial? = none) -> World {
   camera = framing.camera(aspect)
-  game = Game(camera.size.x / 2, seed)
-  World { camera, shoal: Shoal(game), game }
+  game = Game(camera.size.x / 2, seed, trial: trial)
+  var pod = Pod()
+  if trial is not none { pod.make_way() }
+  World { camera, pod, shoal: Shoal(game), game }
 }
 
 pub fn World.resize(edit self, aspect: F32) {
@@ -49,11 +53,11 @@ pub fn World.obey(edit self, order: Order) {
   @pod.make_way()
 }
 
-// Begins a new game, in which the viewer goes first.
+// Begins a new game of the same kind, in which the viewer goes first.
 pub fn World.start_over(edit self, seed: Int) {
   claim @game.pool.tally.blown == 0 and @game.pool.tally.score == 0 and @game.round == 0
 
-  self = World(@camera.size.x / @camera.size.y, seed)
+  self = World(@camera.size.x / @camera.size.y, seed, trial: @game.trial)
   @pod.make_way()
 }
 
@@ -61,6 +65,12 @@ pub fn World.start_over(edit self, seed: Int) {
 pub fn World.step(edit self) -> List<Event> {
   // A second step of the game would fade its rings twice as fast.
   claim Game.step.calls.size == 1
+
+  // Every ring in a trial is the viewer's, and so is all of the air.
+  claim if @game.trial is not none { @game.pool.flicks == old @game.pool.flicks }
+  claim if @game.trial is not none and old @tail.grip is none {
+    @game.pool.tally.blown == old @game.pool.tally.blown
+  }
 
   if @tail.grip is not none { @pod.make_way() }
   if @pod.is_playing() { @tail.cancel() }

@@ -136,3 +136,46 @@ test "whatever the viewer was doing, the tail is still in view once the window i
   if world.tail.aim is some(aim) { expect aim.at.x.abs() <= edge }
   if world.tail.grip is some(grip) { expect grip.anchor.x.abs() <= edge }
 }
+
+// ## Trials
+
+test "a trial that's left alone for a minute has no air and no ring" {
+  var world = World(each(0.46, 1.6), 1, trial: each(Trial.all))
+  expect not world.pod.is_playing()
+  run(edit world, 60)
+  expect world.game.pool.tally.blown == 0 and world.game.pool.flicks == 0
+}
+
+test "starting a trial over gives back its breath and its flicks" {
+  var world = World(1.6, 1, trial: :second)
+  for order in [Order.blow, :flick] { world.obey(order) }
+  world.start_over(2)
+  expect (world.game.trial, world.game.breath(), world.game.flicks_left()) == (:second, 100, 4)
+}
+
+// Drags from this place toward the hoop, far enough for the strongest ring.
+fn flick_at_hoop(edit world: World, from: Vec2) {
+  world.press(framing.to_window(world.camera, from))
+  world.drag(framing.to_window(world.camera, world.game.hoop.at))
+  world.release()
+}
+
+test "each trial can be won by pointer, in a wide window and on a phone" {
+  (rules, aspect) = (each(Trial.all), each(F32(960) / 600, F32(390) / 844))
+  var world = World(aspect, each(0..10), trial: rules)
+  expect rules.spot_x.abs() + 0.5 < world.game.half_width
+  expect rules.hoop_x.abs() + rules.width / 2 + 0.2 < world.game.half_width
+
+  world.press(vec2(0.5, 0.5))
+  while world.game.breath() != 0 { _ = world.step() }
+  world.release()
+  flick_at_hoop(edit world, rules.spot() - vec2(0, 0.5))
+  for _ in 1..rules.flicks {
+    for _ in 0..80 { _ = world.step() }
+    newest = world.game.pool.rings.last() else panic("the ring has gone")
+    flick_at_hoop(edit world, newest.center())
+  }
+
+  run(edit world, 10)
+  expect world.game.pool.tally.score >= rules.goal
+}

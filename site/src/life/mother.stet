@@ -1,5 +1,5 @@
 // The mother dolphin's mind. Left alone, she plays the game by the same rules as the viewer. While
-// the viewer plays, she only brings air.
+// the viewer plays, she only brings air, and in a trial not even that.
 import shading { Vec2, mix, sin, vec2 }
 import ../rules/basin { shallows }
 import ../rules/game { Game }
@@ -71,6 +71,7 @@ fn Mother.dive(edit self, edit game: Game, is_her_turn: Bool) {
   @body.swim(game.hoop.at, 1.3)
   beak = @body.beak()
   if beak.y < shallows - 0.3 { return }
+  if game.trial is not none { return @swim_off(game) }
 
   heading = (game.hoop.at - beak).normalize_or_zero()
   for _ in 0..bubbles_in_a_breath { game.blow(beak + heading * 0.2) }

@@ -1,4 +1,4 @@
-// A mother dolphin and her calf, who play whenever the viewer doesn't.
+// A mother dolphin and her calf, who play whenever the viewer doesn't. They only watch a trial.
 import ../rules/game { Game }
 import ./calf { Calf }
 import ./dolphin { Dolphin }
@@ -21,8 +21,9 @@ pub fn Pod.celebrate(edit self) { @mother.wants_to_leap = true }
 
 pub fn Pod.step(edit self, edit game: Game) {
   claim game.pool.tally.follows(old game.pool.tally)
+  claim if old game.trial is not none { identical(game, old game) }
 
-  @steps_to_wait = max(@steps_to_wait - 1, 0)
+  if game.trial is none { @steps_to_wait = max(@steps_to_wait - 1, 0) } else { @make_way() }
   @mother.step(edit game, @is_playing())
   @calf.step(edit game, @mother, @is_playing())
 }
