@@ -1,4 +1,5 @@
 // The five trials. Each is played on one breath, with a few flicks and a hoop that stays put.
+import json { Json }
 import shading { Vec2, vec2 }
 import ./basin { shallows }
 import ./current { Current, flowing, still }
@@ -16,7 +17,11 @@ pub table Trial | spot_x: F32 | hoop_x: F32 | depth: F32 | width: F32 | current:
   fifth  | 3  | -2   | 7.8 | 2.4 | flowing | 5 | 80
 }
 
+Trial is Json
+
 pub fn Trial.number(self) -> Int { Int(self) + 1 }
+
+pub fn Trial.next(self) -> Trial? { Trial.all.get(Int(self) + 1) }
 
 // Where the breath comes out.
 pub fn Trial.spot(self) -> Vec2 { vec2(@spot_x, shallows) }
