@@ -1,4 +1,4 @@
-// The pool and all that's in it. app.stet calls these methods, and picture.stet draws the result.
+// The pool and all that's in it. visit.stet calls these methods, and picture.stet draws the result.
 import shading { Camera2d, Vec2 }
 import ./life/pod { Pod }
 import ./life/shoal { Shoal }

@@ -79,6 +79,10 @@ pub fn Pool.loose_units(self) -> Int { @bubbles.sum(bubble => bubble.air.units()
 
 pub fn Pool.held_units(self) -> Int { @rings.sum(ring => ring.units()) }
 
+pub fn Pool.has_silver(self) -> Bool {
+  @bubbles.sum(bubble => bubble.air.silver) + @rings.sum(ring => ring.silver()) > 0
+}
+
 // However often the same air goes through the hoop, it can't earn more points than it has units.
 pub proof fn score_never_passes_the_air_blown(pool: Pool) {
   claim pool.tally.score <= pool.tally.blown

@@ -1,0 +1,169 @@
+import shading { vec2 }
+import ./rules/outcome { played }
+import ./scene/framing
+
+fn run(edit visit: Visit, steps: Int) {
+  for _ in 0..steps { _ = visit.step() }
+}
+
+fn in_trial(trial: Trial) -> Visit {
+  var visit = Visit(1.6, 1)
+  visit.begin(trial, 2)
+  visit
+}
+
+fn place(visit: Visit, x: F32, y: F32) -> Vec2 {
+  framing.to_window(visit.world().camera, vec2(x, y))
+}
+
+fn flick_down(edit visit: Visit, x: F32, y: F32) {
+  visit.press(place(visit, x, y))
+  visit.drag(place(visit, x, y + 2))
+  visit.release()
+}
+
+// Sends a few puffs down through a hoop in the middle.
+fn score_some(edit visit: Visit) {
+  for order in [Order.blow, :blow, :flick] { visit.obey(order) }
+  run(edit visit, 180)
+  flick_down(edit visit, 0, 4.5)
+  run(edit visit, 240)
+  expect visit.world().game.pool.tally.score > 0
+}
+
+test "a trial that's left alone doesn't end" {
+  var visit = in_trial(:first)
+  run(edit visit, 3600)
+  expect visit.outcome is none
+}
+
+test "a trial ends by itself just when the last of its breath has surfaced" {
+  var visit = in_trial(:first)
+  visit.press(place(visit, -3, 2))
+  run(edit visit, 240)
+  visit.release()
+  visit.obey(:blow)
+  expect visit.world().game.pool.tally.blown == 100
+  expect visit.world().game.pool.bubbles.all(loose => loose.at.x.abs() < 1)
+
+  while not visit.world().game.pool.bubbles.is_empty() {
+    expect visit.outcome is none
+    run(edit visit, 1)
+  }
+
+  expect visit.outcome == played(:first, 0, 0)
+}
+
+test "a trial ends by itself just when its last ring is gone, though there's breath left" {
+  var visit = in_trial(:first)
+  for k in 0..4 {
+    flick_down(edit visit, F32(k) * 3 - 5, 3)
+    run(edit visit, 15)
+  }
+
+  expect visit.world().game.pool.rings.size == 3
+  while not visit.world().game.pool.rings.is_empty() {
+    expect visit.outcome is none
+    run(edit visit, 1)
+  }
+
+  expect visit.outcome == played(:first, 0, 3)
+}
+
+test "gold in the water doesn't keep a trial going, and silver in a ring does" {
+  var visit = in_trial(:first)
+  for _ in 0..13 { visit.obey(:blow) }
+  flick_down(edit visit, 0, 2)
+  run(edit visit, 120)
+  expect visit.world().game.pool.bubbles.is_empty() and visit.outcome is none
+
+  flick_down(edit visit, 0, visit.world().game.pool.rings[0].center().y)
+  run(edit visit, 80)
+  flick_down(edit visit, 0, visit.world().game.pool.rings[1].center().y)
+  run(edit visit, 180)
+  expect visit.outcome == played(:first, 100, 3) and visit.world().game.pool.held_units() > 0
+}
+
+test "the open pool resumes as it was left, after a trial that's started over and finished" {
+  var visit = Visit(1.6, 1)
+  score_some(edit visit)
+  for order in [Order.blow, :flick] { visit.obey(order) }
+  run(edit visit, 60)
+  var left = copy visit.open_pool
+  expect left.game.pool.held_units() > 0
+
+  visit.begin(:first, 2)
+  score_some(edit visit)
+  visit.start_over(3)
+  game = copy visit.world().game
+  expect (game.pool.tally.score, game.breath(), game.flicks_left()) == (0, 100, 3)
+  expect visit.outcome is none
+
+  score_some(edit visit)
+  visit.finish()
+  visit.leave()
+  for _ in 0..1200 {
+    expect visit.world().game.pool == left.game.pool and visit.world().game.hoop == left.game.hoop
+    expect visit.step() == left.step()
+  }
+}
+
+test "a press that's down as a trial is chosen isn't still blowing when the open pool resumes" {
+  var visit = Visit(1.6, 1)
+  visit.press(vec2(0.5, 0.4))
+  visit.begin(:first, 2)
+  visit.release()
+  expect visit.world().game.breath() == 100
+  visit.finish()
+  visit.leave()
+  expect visit.world().tail.grip is none
+}
+
+test "the open pool plays on behind a dialog, and its press goes on" {
+  var visit = Visit(1.6, 1)
+  visit.press(vec2(0.5, 0.4))
+  visit.open(each(Dialog.all))
+  run(edit visit, 60)
+  expect visit.world().game.pool.tally.blown >= 24
+}
+
+test "a dialog ends a trial's hold or drag at no cost" {
+  var visit = in_trial(:first)
+  visit.press(vec2(0.5, 0.4))
+  visit.drag(vec2(0.5, each(0.4, 0.8)))
+  visit.open(:help)
+  visit.close_dialog()
+  run(edit visit, 60)
+  visit.release()
+  expect (visit.world().game.breath(), visit.world().game.flicks_left()) == (100, 3)
+}
+
+type Input = press(u8, u8) | drag(u8, u8) | release | cancel | blow | flick | resize(u8) | wait(u8)
+
+fn give(edit visit: Visit, input: Input) {
+  match input {
+    :press(x, y) => visit.press(vec2(F32(x), F32(y)) / 255)
+    :drag(x, y) => visit.drag(vec2(F32(x), F32(y)) / 255)
+    :release => visit.release()
+    :cancel => visit.end_press()
+    :blow => for _ in 0..4 { visit.obey(:blow) }
+    :flick => visit.obey(:flick)
+    :resize(width) => visit.resize(0.2 + F32(width) / 50)
+    :wait(steps) => run(edit visit, steps / 4)
+  }
+}
+
+test "nothing moves a trial that's behind a dialog or has ended" (
+  trial: Trial,
+  before: [Input; 8],
+  dialog: Dialog?,
+  behind: [Input; 8],
+) {
+  var visit = in_trial(trial)
+  for input in before { give(edit visit, input) }
+  if dialog is some(shown) { visit.open(shown) } else { visit.finish() }
+  (pool, outcome) = (copy visit.world().game.pool, copy visit.outcome)
+  for input in behind { give(edit visit, input) }
+  if dialog is none { visit.start_over(3) }
+  expect visit.world().game.pool == pool and visit.outcome == outcome
+}
