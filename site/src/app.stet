@@ -8,13 +8,15 @@ import ./rules/motion
 import ./rules/pool { Pool }
 import ./rules/ring_motion
 import ./session
+import ./visit { Visit }
 import ./world { World }
 
-// Once the page has loaded, only Start over begins a new game.
+// Once the page has loaded, only Start over begins a new game, other than a trial's first.
 claim never uses Pool.new except [Game.new]
 claim never uses Game.new except [World.new]
-claim never uses World.new except [session.first_world, World.start_over]
-claim never uses World.start_over except [controls.StartOver]
+claim never uses World.new except [Visit.new, Visit.begin, World.start_over]
+claim never uses Visit.new except [session.first_visit]
+claim never uses World.start_over except [controls.start_over]
 
 // A score is never wiped unless the viewer has said yes to that very click.
 claim before World.start_over(ending) {
@@ -35,6 +37,7 @@ claim never uses Pool.surface except [motion.step]
 // Nothing goes around the claims on how fast a ring fades.
 claim never uses Pool.fade except [Game.step]
 claim never uses Game.step except [World.step]
+claim never uses World.step except [Visit.step]
 
 view Page() {
   <main class="dark" on.keydown={controls.press_key(event)}>

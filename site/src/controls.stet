@@ -31,8 +31,6 @@ pub fn press_key(event: KeyEvent) {
 }
 
 pub view Toolbar() {
-  var shows_help = false
-
   <div class="tools glass">
     <Tool
       label="Sound"
@@ -40,35 +38,33 @@ pub view Toolbar() {
       aria-pressed={sound.is_on}
       on.click={sound.toggle()}
     />
-    <StartOver/>
-    <Tool label="How to play" icon={icons.circle_question_mark} on.click={@shows_help = true}/>
+    <Tool label="Start over" icon={icons.rotate_ccw} on.click={start_over()}/>
+    <Tool label="How to play" icon={icons.circle_question_mark} on.click={session.open(:help)}/>
   </div>
   <tooltips.Tooltips/>
-  if @shows_help { <Help on.close={@shows_help = false}/> }
+  if session.visit.dialog is :help { <Help on.close={session.close_dialog()}/> }
 }
 
-view StartOver() {
-  action start_over() {
-    skip if running
+pub action start_over() {
+  skip if running
 
-    if session.world.game.pool.tally.score > 0 {
-      is_sure = await dialog.confirm(
-        "Start over?",
-        detail: "Your score and all of the air will be lost.",
-        accept: "Start over",
-        decline: "Keep playing",
-        is_destructive: true,
-      )
-      if not is_sure { return }
-    }
-
-    session.start_over()
-
-    // If the button kept the focus, Space would wipe the new game too.
-    Window.focus("pool")
+  if session.visit.world().game.pool.tally.score > 0 {
+    session.open(:question)
+    is_sure = await dialog.confirm(
+      "Start over?",
+      detail: "Your score and all of the air will be lost.",
+      accept: "Start over",
+      decline: "Keep playing",
+      is_destructive: true,
+    )
+    session.close_dialog()
+    if not is_sure { return }
   }
 
-  <Tool label="Start over" icon={icons.rotate_ccw} on.click={start_over()}/>
+  session.start_over()
+
+  // If the button kept the focus, Space would wipe the new game too.
+  Window.focus("pool")
 }
 
 view Tool(label: Str, icon: icons.Drawing, ...button) {

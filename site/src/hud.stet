@@ -4,10 +4,10 @@ import ./rules/ledger { Ledger }
 import ./session
 
 pub view Scoreboard() {
-  live score = session.world.game.pool.tally.score
-  live hoop_number = session.world.game.round + 1
-  live goal = session.world.game.goal()
-  live filled = min(session.world.game.filled, @goal)
+  live score = session.visit.world().game.pool.tally.score
+  live hoop_number = session.visit.world().game.round + 1
+  live goal = session.visit.world().game.goal()
+  live filled = min(session.visit.world().game.filled, @goal)
 
   <header class="scoreboard glass">
     <h1>"A Dolphin's Air Rings"</h1>
@@ -18,8 +18,8 @@ pub view Scoreboard() {
 }
 
 pub view Captions() {
-  live advice = coach.advice(session.world.game, session.world.pod.is_playing())
-  live ledger = Ledger(session.world.game.pool)
+  live advice = coach.advice(session.visit.world().game, session.visit.world().pod.is_playing())
+  live ledger = Ledger(session.visit.world().game.pool)
 
   <footer class="captions">
     <p class="advice glass" class.urgent={@advice is :pass | :cheer} role="status">

@@ -1,4 +1,4 @@
-// The page's state. It passes input to the world, steps it 60 times a second, and has it drawn.
+// The page's state. It passes input to the visit, steps it 60 times a second, and has it drawn.
 import browser
 import gpu
 import graphics
@@ -7,10 +7,10 @@ import ./picture { Picture }
 import ./rules/basin { step_seconds }
 import ./sound
 import ./tail { Order }
-import ./world { World }
+import ./visit { Dialog, Visit }
 
-// The world keeps nothing on the GPU, so a game outlasts the loss of one.
-pub var world = first_world()
+// A visit keeps nothing on the GPU, so a game outlasts the loss of one.
+pub var visit = first_visit()
 pub var has_gpu: Bool? = none
 
 var screen: HTMLCanvasElement? = none
@@ -18,7 +18,7 @@ var screen: HTMLCanvasElement? = none
 // There's one tail, so it follows only the pointer that was pressed last.
 var pointer_id: Int? = none
 
-fn first_world() -> World { World(1.6, new_seed()) }
+fn first_visit() -> Visit { Visit(1.6, new_seed()) }
 
 fn new_seed() -> Int { Random.below(1_000_000) }
 
@@ -29,32 +29,36 @@ pub fn show_on(canvas: HTMLCanvasElement) { @screen = canvas }
 pub fn press(event: PointerEvent) {
   if event.button != 0 { return }
   @pointer_id = event.id
-  @world.press(in_window(event))
+  @visit.press(in_window(event))
 }
 
 pub fn drag(event: PointerEvent) {
-  if @pointer_id == event.id { @world.drag(in_window(event)) }
+  if @pointer_id == event.id { @visit.drag(in_window(event)) }
 }
 
 pub fn release(event: PointerEvent) {
-  if @pointer_id == event.id { @world.release() }
+  if @pointer_id == event.id { @visit.release() }
 }
 
 pub fn cancel_press(event: PointerEvent) {
-  if @pointer_id == event.id { @world.cancel_press() }
+  if @pointer_id == event.id { @visit.cancel_press() }
 }
 
 // A pointer that's let go in another tab is never reported.
 task cancel_press_when_hidden {
   loop {
     await Window.wait_for(["visibilitychange"])
-    if @world.tail.grip is not none { @world.cancel_press() }
+    @visit.end_press()
   }
 }
 
-pub fn obey(order: Order) { @world.obey(order) }
+pub fn obey(order: Order) { @visit.obey(order) }
 
-pub fn start_over() { @world.start_over(new_seed()) }
+pub fn start_over() { @visit.start_over(new_seed()) }
+
+pub fn open(dialog: Dialog) { @visit.open(dialog) }
+
+pub fn close_dialog() { @visit.close_dialog() }
 
 fn in_window(event: PointerEvent) -> Vec2 {
   vec2(F32(event.x / max(event.width, 1.0)), F32(event.y / max(event.height, 1.0)))
@@ -86,14 +90,17 @@ task play {
     // Steps are all the same length. A hidden tab gets no frames, so the gap is limited.
     unspent = min(unspent + F32((now - last_frame) / 1000.0), 4.25 * step_seconds)
     last_frame = now
-    @world.resize(fit(canvas))
+    @visit.resize(fit(canvas))
     while unspent >= step_seconds {
-      for happened in @world.step() { sound.answer(happened) }
-      picture.step(@world)
+      if not @visit.stands_still() {
+        for happened in @visit.step() { sound.answer(happened) }
+        picture.step(@visit.world())
+      }
+
       unspent -= step_seconds
     }
 
-    picture.draw(@world, canvas)
+    picture.draw(@visit.world(), canvas)
   }
 }
 
