@@ -35,6 +35,18 @@ dialog { background: #07294a; border-color: #1c5580; --border: #1c5580; }
 dialog h2 { font: italic 20px/1.3 Georgia, serif; color: var(--gold); }
 dialog li + li { margin-top: 6px; }
 
+.stars { display: inline-flex; gap: 2px; color: #6f98b8; }
+.stars .earned { color: var(--gold); }
+.stars .earned svg { fill: currentColor; }
+.trials li { margin: 0; flex-wrap: nowrap; }
+.trials button { flex: none; width: 6.5em; }
+.result { text-align: center; }
+#result { display: grid; justify-items: center; gap: 8px; }
+#result > * { margin: 0; }
+#result .stars svg { width: 36px; height: 36px; }
+#result .played { font-size: 20px; }
+.result footer { justify-content: center; }
+
 .captions { inset: auto 12px 6px; display: grid; justify-items: center; gap: 3px; text-align: center; }
 .advice { padding: 5px 14px; font-size: 14px; }
 .advice.urgent { color: var(--gold); }

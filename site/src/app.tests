@@ -1,5 +1,5 @@
 import test_tabs { BrowserTab, becomes_true, css, open_tab, wait }
-import ./viewing { color, colors_below, colors_beside, flick_down, look, open_pool, point }
+import ./viewing { advice, color, colors_below, colors_beside, confirm_start_over, flick_down, is_asking, look, numbers, open_pool, point, points, start_over_button }
 
 with test_tabs
 
@@ -105,13 +105,6 @@ test "the mother and her calf each have a dark back and a pale belly" {
     expect colors_below(tab, x, y - 0.3, 8).any(it => it.r > 25 and it.g < 110)
     expect colors_below(tab, x, y, 9).any(it => it.is_silver())
   }
-}
-
-fn advice(tab: BrowserTab) -> Text { tab.texts(css(".advice")).join("") }
-
-// The whole numbers in an element's text.
-fn numbers(tab: BrowserTab, selector: Str) -> List<Int> {
-  tab.texts(css(selector)).join("").split(' ').list().filter_map(word => word.to_int())
 }
 
 test "a viewer who follows the advice passes a cargo through the hoop, where it turns gold" {
@@ -323,14 +316,6 @@ fn is_blowing(tab: BrowserTab) -> Bool {
 }
 
 // ## Starting over
-
-fn start_over_button() -> Text { css(".tools [aria-label='Start over']") }
-
-fn confirm_start_over(tab: BrowserTab) { tab.click(css("dialog button", text: "Start over")) }
-
-fn is_asking(tab: BrowserTab) -> Bool { tab.is_visible("Keep playing") }
-
-fn points(tab: BrowserTab) -> Int { numbers(tab, ".score")[0] }
 
 test "Start over asks before it wipes a score, and Space, Enter and Escape all keep playing" {
   set_time_limit(300s)

@@ -7,6 +7,7 @@ import widgets/tooltips
 import ./session
 import ./sound
 import ./tail { Order }
+import ./trials
 
 const commands: List<Command<Order>> = [
   Command { id: :blow, label: "Blow bubbles", keys: "b" },
@@ -32,6 +33,11 @@ pub fn press_key(event: KeyEvent) {
 
 pub view Toolbar() {
   <div class="tools glass">
+    if session.visit.attempt is none {
+      <button class="ghost" on.click={session.open(:trials)}>"Trials"</button>
+    } else {
+      <button class="ghost" on.click={session.finish()}>"Finish"</button>
+    }
     <Tool
       label="Sound"
       icon={if sound.is_on { icons.volume_2 } else { icons.volume_x }}
@@ -43,6 +49,8 @@ pub view Toolbar() {
   </div>
   <tooltips.Tooltips/>
   if session.visit.dialog is :help { <Help on.close={session.close_dialog()}/> }
+  if session.visit.dialog is :trials { <trials.Chooser on.close={session.close_dialog()}/> }
+  if session.visit.outcome is some(played) { <trials.Ending played={played}/> }
 }
 
 pub action start_over() {
@@ -52,7 +60,11 @@ pub action start_over() {
     session.open(:question)
     is_sure = await dialog.confirm(
       "Start over?",
-      detail: "Your score and all of the air will be lost.",
+      detail: if session.visit.attempt is none {
+        "Your score and all of the air will be lost."
+      } else {
+        "This trial will begin again, and its score won't be recorded."
+      },
       accept: "Start over",
       decline: "Keep playing",
       is_destructive: true,
@@ -84,6 +96,9 @@ view Help(on.close) {
       </li>
       <li>"Each unit of air that goes down through the hoop scores once, and turns gold."</li>
     </ol>
+    <p>
+      "In a trial, the jars are dry. You have one breath, which comes out at the marked spot, and a few flicks."
+    </p>
     <details>
       <summary>"Playing by keyboard"</summary>
       <shortcuts.Sheet commands={commands}/>

@@ -4,7 +4,9 @@ import gpu
 import graphics
 import shading { Vec2, vec2 }
 import ./picture { Picture }
+import ./results
 import ./rules/basin { step_seconds }
+import ./rules/trial { Trial }
 import ./sound
 import ./tail { Order }
 import ./visit { Dialog, Visit }
@@ -64,6 +66,23 @@ fn in_window(event: PointerEvent) -> Vec2 {
   vec2(F32(event.x / max(event.width, 1.0)), F32(event.y / max(event.height, 1.0)))
 }
 
+// ## Trials
+
+pub fn begin(trial: Trial) { @visit.begin(trial, new_seed()) }
+
+pub fn finish() {
+  if @visit.stands_still() { return }
+  @visit.finish()
+  record_any_result()
+}
+
+pub fn leave() { @visit.leave() }
+
+// A trial stands still once it has ended, so this meets each result only once.
+fn record_any_result() {
+  if @visit.outcome is some(played) { results.record(played) }
+}
+
 // ## Frames
 
 // A browser may take its GPU away, as after a long sleep, and then have none for a while.
@@ -82,7 +101,8 @@ task find_gpu {
 task play {
   run while @has_gpu == true and @screen is some(canvas)
 
-  var picture = Picture()
+  // Each attempt at a trial has a new picture, so that it doesn't share the open pool's dye.
+  var pool_picture = Picture(), trial_picture = Picture(), attempts = @visit.attempts
   var last_frame = await Window.next_frame(), unspent = step_seconds / 4
   loop {
     now = await Window.next_frame()
@@ -91,10 +111,13 @@ task play {
     unspent = min(unspent + F32((now - last_frame) / 1000.0), 4.25 * step_seconds)
     last_frame = now
     @visit.resize(fit(canvas))
+    if replace(edit attempts, @visit.attempts) != @visit.attempts { trial_picture = Picture() }
+    edit picture = if @visit.attempt is none { pool_picture } else { trial_picture }
     while unspent >= step_seconds {
       if not @visit.stands_still() {
         for happened in @visit.step() { sound.answer(happened) }
         picture.step(@visit.world())
+        record_any_result()
       }
 
       unspent -= step_seconds

@@ -1,0 +1,106 @@
+import test_tabs { BrowserTab, becomes_true, css, wait }
+import ./viewing {
+  confirm_start_over, flick_down, is_asking, numbers, open_pool, points, start_over_button,
+}
+
+with test_tabs
+
+fn choose(tab: BrowserTab, number: Int) {
+  tab.click("Trials")
+  tab.click("Trial {number}")
+}
+
+fn open_trials(tab: BrowserTab) -> List<Text> { tab.texts(css(".trials button:enabled")) }
+
+fn result(tab: BrowserTab) -> List<Text> { tab.texts(css("#result p")) }
+
+fn stars(tab: BrowserTab) -> Text? { tab.attribute(css("#result .stars"), "aria-label") }
+
+fn offers(tab: BrowserTab) -> List<Text> { tab.texts(css(".result button")) }
+
+// Takes this many puffs down through a hoop in the middle, with three flicks and by keyboard alone.
+fn deliver(tab: BrowserTab, puffs: Int) {
+  for _ in 0..puffs { tab.press("b") }
+  for key in ["up", "f"] { tab.press(key) }
+  for downs in [3, 3] {
+    wait(1400ms)
+    for _ in 0..downs { tab.press("down") }
+    tab.press("f")
+  }
+
+  wait(3s)
+}
+
+test "a breath that's blown and left to surface ends the trial with nothing" {
+  set_time_limit(300s)
+  tab = open_pool()
+  tab.click("Trials")
+  expect open_trials(tab) == ["Trial 1"] and tab.count(css(".trials button")) == 5
+  tab.click("Trial 1")
+  expect tab.is_visible("Finish") and not tab.is_visible("Trials")
+
+  viewing.point(tab, -3, 2)
+  tab.pointer_down()
+  wait(4s)
+  tab.pointer_up()
+  tab.press("b")
+  expect becomes_true(10s, () => tab.is_visible("Trial 1 is over"))
+  expect result(tab) == ["0 scored in 0 flicks", "No best yet"] and stars(tab) == "0 of 3 stars"
+  expect offers(tab) == ["Try again", "Open pool"]
+
+  tab.click("Open pool")
+  tab.click("Trials")
+  expect open_trials(tab) == ["Trial 1"]
+}
+
+test "a trial can be chosen, won, tried again, finished and left by keyboard" {
+  set_time_limit(300s)
+  tab = open_pool()
+  for key in ["tab", "enter", "enter"] { tab.press(key) }
+  expect tab.is_visible("Finish") and tab.is_focused(css("canvas"))
+  deliver(tab, 13)
+  expect result(tab) == ["100 scored in 3 flicks", "A new best!"] and stars(tab) == "3 of 3 stars"
+  expect offers(tab) == ["Try again", "Next trial", "Open pool"] and tab.is_focused("Try again")
+
+  tab.press("enter")
+  expect points(tab) == 0 and tab.is_focused(css("canvas"))
+  for key in ["f", "tab", "enter"] { tab.press(key) }
+  expect result(tab) == ["0 scored in 1 flick", "Best: 100 scored in 3 flicks"]
+
+  for key in ["tab", "enter", "space", "enter"] { tab.press(key) }
+  expect tab.is_focused(css("canvas"))
+  for key in ["tab", "space"] { tab.press(key) }
+  expect tab.is_visible("Trial 2 is over") and offers(tab) == ["Try again", "Open pool"]
+  tab.press("escape")
+  expect tab.is_visible("Trials") and tab.is_focused(css("canvas"))
+}
+
+fn shown(tab: BrowserTab) -> List<Text> { tab.texts(css(".scoreboard p, .ledger, .advice")) }
+
+test "the open pool waits while a trial is played, started over and finished" {
+  set_time_limit(600s)
+  tab = open_pool()
+  expect becomes_true(10s, () => points(tab) >= 33)
+  flick_down(tab, 4, 2.4, hold: 1s)
+  wait(1s)
+  left = shown(tab)
+  expect numbers(tab, ".ledger")[2] >= 20
+
+  choose(tab, 1)
+  deliver(tab, 2)
+  expect points(tab) >= 16
+  tab.click(start_over_button())
+
+  // The last ring would have faded by now, and that would have ended the trial.
+  wait(8s)
+  expect is_asking(tab) and result(tab).is_empty()
+  confirm_start_over(tab)
+  expect points(tab) == 0
+
+  deliver(tab, 1)
+  score = points(tab)
+  tab.click("Finish")
+  expect 8 <= score <= 16 and result(tab) == ["{score} scored in 3 flicks", "A new best!"]
+  tab.click("Open pool")
+  expect shown(tab) == left
+}
