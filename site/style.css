@@ -23,6 +23,8 @@ canvas, .scoreboard, .captions { -webkit-user-select: none; user-select: none; }
 }
 .scoreboard h1 { grid-column: 1 / -1; font: italic 16px/1.3 Georgia, serif; letter-spacing: 0.02em; }
 .scoreboard strong { font-size: 22px; line-height: 1.2; color: var(--gold); }
+.scoreboard .left { margin-top: 4px; }
+.scoreboard b { font-size: 16px; }
 .scoreboard progress { grid-column: 1 / -1; width: 100%; height: 4px; background: #fff4; }
 .scoreboard progress::-webkit-progress-value { background: var(--gold); }
 .scoreboard progress::-moz-progress-bar { background: var(--gold); }

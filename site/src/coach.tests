@@ -39,3 +39,33 @@ test "a lone ring that has caught only gold isn't worth following" {
   expect advice_after(edit game, 30) == :load
   expect game.pool.rings is [ring] and ring.gold() > 0
 }
+
+test "a trial's advice stops asking for air with the breath, and for rings with the last flick" {
+  var game = Game(9, 1, trial: :first)
+  expect advice_after(edit game, 1) == :breathe
+  for _ in 0..100 { game.blow(vec2(0, 2.5)) }
+  expect advice_after(edit game, 1) == :gather
+
+  flick_down(edit game, 0, 2, 0)
+  expect advice_after(edit game, 60) == :follow
+  expect advice_after(edit game, 60) == :pass
+  for _ in 0..2 { flick_down(edit game, 8, 2, 0) }
+  expect advice_after(edit game, 120) == :watch and game.pool.rings[0].silver() > 0
+}
+
+test "a trial's advice goes on once its goal is reached" {
+  var game = Game(9, 1, trial: :first)
+  flick_down(edit game, 0, 2.2, 35)
+  _ = advice_after(edit game, 150)
+  flick_down(edit game, 0, game.pool.rings[0].center().y, 0)
+  expect advice_after(edit game, 300) == :breathe and game.is_hoop_full()
+  flick_down(edit game, 8, 2, 0)
+  expect advice_after(edit game, 1) == :cheer
+}
+
+test "advice that speaks of blowing or flicking is marked as needing it" {
+  words = each(Advice.all)
+  text = words.text.lower_ascii()
+  expect words.takes_breath == (text.contains("blow") or text.contains("hold"))
+  expect words.takes_flick == (text.contains("flick") or text.contains("drag"))
+}

@@ -1,6 +1,6 @@
 import test_tabs { BrowserTab, becomes_true, css, wait }
 import ./viewing {
-  confirm_start_over, flick_down, is_asking, numbers, open_pool, points, start_over_button,
+  advice, confirm_start_over, flick_down, is_asking, numbers, open_pool, points, start_over_button,
 }
 
 with test_tabs
@@ -31,6 +31,69 @@ fn deliver(tab: BrowserTab, puffs: Int) {
   wait(3s)
 }
 
+fn scoreboard(tab: BrowserTab) -> List<Text> { tab.texts(css(".scoreboard p")) }
+
+fn expect_fresh_first_trial(tab: BrowserTab) {
+  expect scoreboard(tab) == ["0 scored", "Trial 1: goal 40", "100 breath", "3 flicks left"]
+  expect tab.texts(css(".ledger")) == ["100 = 100 breath + 0 loose + 0 in rings + 0 surfaced"]
+}
+
+test "trial 1 starts with a full breath and three flicks, and is the same a minute later" {
+  set_time_limit(600s)
+  tab = open_pool()
+  tab.set_frame_rate(15)
+  choose(tab, 1)
+  expect_fresh_first_trial(tab)
+  wait(1m)
+  expect_fresh_first_trial(tab)
+  expect result(tab).is_empty() and advice(tab).starts_with("Hold to blow bubbles at the marked")
+}
+
+test "a hidden drag costs no flick, and the trial ends when the third of three rings is gone" {
+  set_time_limit(300s)
+  tab = open_pool()
+  choose(tab, 1)
+  viewing.point(tab, 4, 2.4)
+  tab.pointer_down()
+  viewing.point(tab, 4, 4.4)
+  tab.hide()
+  wait(1s)
+  tab.show()
+  tab.pointer_up()
+  expect_fresh_first_trial(tab)
+
+  for k, left in ["2 flicks left", "1 flick left", "0 flicks left", "0 flicks left"] {
+    flick_down(tab, F64(k) * 3.0 - 5.0, 3)
+    expect scoreboard(tab)[2..] == ["100 breath", left]
+    wait(200ms)
+  }
+
+  // The strongest ring lasts a little over eleven seconds.
+  wait(10s)
+  expect result(tab).is_empty() and advice(tab).starts_with("That was your last ring.")
+  expect becomes_true(2s, () => result(tab) == ["0 scored in 3 flicks", "No best yet"])
+}
+
+test "a trial stands still while the help is open, whatever keys are pressed" {
+  set_time_limit(300s)
+  tab = open_pool()
+  choose(tab, 1)
+  for key in ["b", "b", "f"] { tab.press(key) }
+  wait(1s)
+  before = shown(tab)
+  expect numbers(tab, ".ledger") is [100, breath, loose, held, 0]
+    and held >= 16
+    and breath + loose + held == 100
+
+  tab.click("How to play")
+  for key in ["b", "f"] { tab.press(key) }
+  wait(20s)
+  tab.click("Dive in")
+  expect shown(tab) == before and advice(tab).starts_with("The ring has the air.")
+  wait(1s)
+  expect advice(tab).starts_with("It's tiring!")
+}
+
 test "a breath that's blown and left to surface ends the trial with nothing" {
   set_time_limit(300s)
   tab = open_pool()
@@ -44,6 +107,7 @@ test "a breath that's blown and left to surface ends the trial with nothing" {
   wait(4s)
   tab.pointer_up()
   tab.press("b")
+  expect scoreboard(tab)[2..] == ["0 breath", "3 flicks left"]
   expect becomes_true(10s, () => tab.is_visible("Trial 1 is over"))
   expect result(tab) == ["0 scored in 0 flicks", "No best yet"] and stars(tab) == "0 of 3 stars"
   expect offers(tab) == ["Try again", "Open pool"]
@@ -95,7 +159,7 @@ test "the open pool waits while a trial is played, started over and finished" {
   wait(8s)
   expect is_asking(tab) and result(tab).is_empty()
   confirm_start_over(tab)
-  expect points(tab) == 0
+  expect_fresh_first_trial(tab)
 
   deliver(tab, 1)
   score = points(tab)

@@ -1,9 +1,12 @@
 // The count of air that the viewer reads.
+import ./game { Game }
 import ./pool { Pool }
 
-pub type Ledger { blown: Int, loose: Int, held: Int, surfaced: Int }
+// Only a trial has a `breath`.
+pub type Ledger { breath: Int? = none, blown: Int, loose: Int, held: Int, surfaced: Int }
   claim @blown == @loose + @held + @surfaced
   claim @loose >= 0 and @held >= 0 and @surfaced >= 0
+  claim if @breath is some(left) { left >= 0 and left + @loose + @held + @surfaced == 100 }
 
 pub fn Ledger.new(pool: Pool) -> Ledger {
   // Each figure counts both the silver and the gold in its own place.
@@ -19,6 +22,15 @@ pub fn Ledger.new(pool: Pool) -> Ledger {
   }
 }
 
+pub fn of_game(game: Game) -> Ledger {
+  claim (result.breath is none) == (game.trial is none)
+  claim result == Ledger { ..Ledger(game.pool), breath: result.breath }
+
+  Ledger { ..Ledger(game.pool), breath: game.breath() }
+}
+
 pub fn Ledger.text(self) -> Text {
-  "{@blown} blown = {@loose} loose + {@held} in rings + {@surfaced} surfaced"
+  places = "{@loose} loose + {@held} in rings + {@surfaced} surfaced"
+  left = @breath else return "{@blown} blown = {places}"
+  "{left + @blown} = {left} breath + {places}"
 }

@@ -22,3 +22,10 @@ test "silver and gold are both counted, whether they're loose, held or surfaced"
   expect pool.tally.score == 42
   expect Ledger(pool).text() == "63 blown = 3 loose + 12 in rings + 48 surfaced"
 }
+
+test "a trial's count includes its breath" {
+  var game = Game(9, 1, trial: :first)
+  expect of_game(game).text() == "100 = 100 breath + 0 loose + 0 in rings + 0 surfaced"
+  for _ in 0..100 { game.blow(vec2(0, 2)) }
+  expect of_game(game).text() == "100 = 0 breath + 100 loose + 0 in rings + 0 surfaced"
+}
