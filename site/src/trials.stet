@@ -71,6 +71,11 @@ pub view Ending(played: Outcome) {
       </p>
       <small>"{played.trial.goal} earns one star, 90 two and 100 three."</small>
     </div>
+    if results.has_save_failed {
+      <p class="alert warning" role="alert">
+        "Saving failed, so your new bests last only until this page closes."
+      </p>
+    }
     <footer>
       <button on.click={play(played.trial)}>"Try again"</button>
       if @next is some(next) and bests.is_open(results.kept, next) {

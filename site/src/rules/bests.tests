@@ -45,3 +45,9 @@ test "the best is the same in whatever order the results were kept" (
     expect best(kept, trial) == ranked.first() and best(kept.reversed(), trial) == ranked.first()
   }
 }
+
+test "one tab's 60 after another's 80 leaves 80 the best, even if it's saved" {
+  (eighty, sixty) = (played(:first, 80, 3), played(:first, 60, 3))
+  expect not is_new_best([eighty], sixty) and eighty.key() != sixty.key()
+  expect best([eighty, sixty], :first) == eighty
+}

@@ -7,7 +7,7 @@ import ./trial { Trial }
 pub type Outcome { pub readonly trial: Trial, pub readonly score: Int, pub readonly flicks: Int }
   claim 0 <= @score <= 100 and 0 <= @flicks <= @trial.flicks
 
-Outcome is Json
+pub Outcome is Json
 
 // What this game comes to if it ends now. The open pool has no result.
 pub fn outcome_of(game: Game) -> Outcome? {
@@ -29,4 +29,12 @@ pub fn Outcome.stars(self) -> Size {
 // A higher score is better, and of equal scores, fewer flicks.
 pub fn Outcome.beats(self, other: Outcome) -> Bool {
   @score > other.score or (@score == other.score and @flicks < other.flicks)
+}
+
+// The name that it's saved under.
+pub fn Outcome.key(self) -> Text { "{@trial.number()}-{@score}-{@flicks}" }
+
+// Saving a result can only overwrite the very same result.
+pub proof fn no_two_share_a_key(a: Outcome, b: Outcome) {
+  claim if a.key() == b.key() { a == b }
 }
