@@ -1,5 +1,8 @@
 import test_tabs { BrowserTab, becomes_true, css, open_tab, wait }
-import ./viewing { advice, color, colors_below, colors_beside, confirm_start_over, flick_down, is_asking, look, numbers, open_pool, point, points, start_over_button }
+import ./viewing {
+  advice, color, colors_below, colors_beside, confirm_start_over, flick_down, is_asking, look,
+  numbers, open_pool, point, points, start_over_button,
+}
 
 with test_tabs
 

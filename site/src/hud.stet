@@ -23,7 +23,9 @@ pub view Scoreboard() {
     <progress aria-label="How full the hoop is" max={@goal} value={@filled}></progress>
     if @breath is some(breath) { <p class="left"><b>{breath}</b>" breath"</p> }
     if @flicks is some(flicks) {
-      <p class="left"><b>{flicks}</b>if flicks == 1 { " flick left" } else { " flicks left" }</p>
+      <p class="left">
+        <b>{flicks}</b>if flicks == 1 { " flick left" } else { " flicks left" }
+      </p>
     }
   </header>
 }

@@ -17,6 +17,7 @@ import ./scene/ring_look
 import ./scene/ruins
 import ./scene/silk { Silk }
 import ./scene/tail_look
+import ./scene/trial_look
 import ./scene/waves
 import ./world { World }
 
@@ -29,8 +30,8 @@ pub fn Picture.new() -> Picture { Picture { silk: Silk(), motes: Motes(), reef: 
 pub fn Picture.step(edit self, world: World) {
   rings = world.game.pool.rings
   eddies = gpu.Buffer.of(flow.eddies_of(rings))
-  @silk.step(rings, eddies)
-  @motes.step(eddies)
+  @silk.step(rings, eddies, world.game.current())
+  @motes.step(eddies, world.game.current())
 }
 
 pub fn Picture.draw(self, world: World, canvas: HTMLCanvasElement) {
@@ -67,6 +68,7 @@ fn Picture.draw_slice(self, edit pass: RenderPass, world: World, behind: Texture
   pass.camera = world.camera
   pass.fill(pixel => behind.sample(pixel.uv).rgb())
   @reef.draw(edit pass, gpu.Buffer.of(flow.eddies_of(game.pool.rings)), light)
+  if game.trial is some(trial) { trial_look.draw(edit pass, trial, light) }
   hoop_look.draw(edit pass, game.hoop, game.progress(), :far, light)
   @motes.draw(edit pass, light)
   @silk.draw(edit pass, light)

@@ -1,6 +1,7 @@
 import test_tabs { BrowserTab, becomes_true, css, wait }
 import ./viewing {
-  advice, confirm_start_over, flick_down, is_asking, numbers, open_pool, points, start_over_button,
+  advice, color, colors_below, colors_beside, look, confirm_start_over, flick_down, is_asking,
+  numbers, open_pool, points, start_over_button,
 }
 
 with test_tabs
@@ -184,9 +185,9 @@ fn reload(tab: BrowserTab) {
   wait(100ms)
 }
 
-fn save_elsewhere(tab: BrowserTab, score: Int, flicks: Int) {
-  text = "\{\"trial\":\"first\",\"score\":{score},\"flicks\":{flicks}}"
-  tab.store_file("bests/1-{score}-{flicks}", text.bytes)
+fn save_elsewhere(tab: BrowserTab, score: Int, flicks: Int, trial: Trial = :first) {
+  text = "\{\"trial\":\"{trial.name}\",\"score\":{score},\"flicks\":{flicks}}"
+  tab.store_file("bests/{trial.number()}-{score}-{flicks}", text.bytes)
 }
 
 test "a best outlasts a reload, with its stars and the trial that it opened" {
@@ -281,4 +282,45 @@ test "two tabs that end a trial at the same moment both keep the better result" 
     reload(tab)
     expect listed_bests(tab)[0] == "Best: {higher} scored in 3 flicks"
   }
+}
+
+// ## The picture
+
+fn open_every_trial(tab: BrowserTab) {
+  for trial in Trial.all { save_elsewhere(tab, trial.goal, 3, trial: trial) }
+}
+
+// How much green the water has, along two meters at this depth.
+fn green_at(tab: BrowserTab, depth: F64) -> Int {
+  colors_beside(tab, -3, depth, 60).sum(it => it.g) / 60
+}
+
+test "a trial shows its air spot and its hoop, and a current only if it has one" {
+  set_time_limit(1200s)
+  (trial, hoop_x, hoop_y) = each((Trial.fourth, -2.5, 7.0), (Trial.fifth, -2.0, 7.8))
+  tab = open_pool()
+  open_every_trial(tab)
+  choose(tab, trial.number())
+  look(tab)
+  expect color(tab, 3, 2.5).is_silver() and not color(tab, 0, 2.5).is_silver()
+  expect colors_below(tab, hoop_x + 0.2, hoop_y + 0.1, 9).any(it => it.is_coral())
+  expect (green_at(tab, 4.1) > green_at(tab, 3.85) + 8) == (trial == :fifth)
+  expect (green_at(tab, 5.9) > green_at(tab, 6.15) + 16) == (trial == :fifth)
+}
+
+fn has_dye(tab: BrowserTab) -> Bool {
+  look(tab)
+  colors_below(tab, 4, 7.3, 18).any(it => it.r > 90 and it.b > it.g + 30)
+}
+
+test "the open pool's dye isn't in a trial's water, and is still there afterward" {
+  set_time_limit(1200s)
+  tab = open_pool()
+  flick_down(tab, 4, 5)
+  wait(1s)
+  choose(tab, 1)
+  expect not has_dye(tab)
+  wait(10s)
+  for label in ["Finish", "Open pool"] { tab.click(label) }
+  expect has_dye(tab)
 }

@@ -71,9 +71,10 @@ pub fn Game.is_hoop_full(self) -> Bool { @filled >= @goal() }
 // Whether a trial has nothing left to score, or nothing left to carry it down.
 pub fn Game.is_spent(self) -> Bool {
   spec tally = @pool.tally
-  claim result == (@trial is some(rules) and (
-    tally.score + tally.surfaced.silver == 100 or (@pool.flicks == rules.flicks and @pool.rings.is_empty())
-  ))
+  claim result
+    == (@trial is some(rules)
+      and (tally.score + tally.surfaced.silver == 100
+        or (@pool.flicks == rules.flicks and @pool.rings.is_empty())))
 
   (@breath() == 0 and not @pool.has_silver()) or (not @can_flick() and @pool.rings.is_empty())
 }

@@ -9,11 +9,12 @@ import ./hoop { Hoop }
 pub const full_breath = 100
 
 // Measures are in meters, and x runs rightward from the middle. `depth` and `width` are the hoop's.
-pub table Trial | spot_x: F32 | hoop_x: F32 | depth: F32 | width: F32 | current: Current | flicks: Size | goal: Size {
-  first  | 0  | 0    | 7.4 | 3.6 | still | 3 | 40
-  second | -2 | 2    | 7.4 | 3.2 | still | 4 | 50
+pub table Trial | spot_x: F32 | hoop_x: F32 | depth: F32 | width: F32 | current: Current
+    | flicks: Size | goal: Size {
+  first  | 0  | 0    | 7.4 | 3.6 | still   | 3 | 40
+  second | -2 | 2    | 7.4 | 3.2 | still   | 4 | 50
   third  | 0  | 0    | 7.4 | 2.8 | flowing | 4 | 60
-  fourth | 3  | -2.5 | 7   | 2.4 | still | 4 | 70
+  fourth | 3  | -2.5 | 7   | 2.4 | still   | 4 | 70
   fifth  | 3  | -2   | 7.8 | 2.4 | flowing | 5 | 80
 }
 

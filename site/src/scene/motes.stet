@@ -3,6 +3,7 @@ import gpu
 import graphics { RenderPass }
 import shading { Quad, Rgba, Vec2, direction, modulo, random, rgb, sin, smoothstep, vec2 }
 import ../rules/basin { floor_depth, step_seconds }
+import ../rules/current { Current }
 import ../rules/flow { Eddy }
 import ./light { Light }
 
@@ -25,9 +26,9 @@ pub fn Motes.new() -> Motes {
   Motes { all }
 }
 
-pub fn Motes.step(edit self, eddies: gpu.Buffer<Eddy>) {
+pub fn Motes.step(edit self, eddies: gpu.Buffer<Eddy>, current: Current) {
   @all.each((_, edit mote) => {
-    drift = direction(mote.size * 900) * (0.04 * step_seconds)
+    drift = (direction(mote.size * 900) * 0.04 + current.velocity_at(mote.at)) * step_seconds
     to = flow.carry(eddies.items(), mote.at, step_seconds) + drift
     mote.velocity = (to - mote.at) / step_seconds
     mote.stirred = max(mote.stirred * 0.992, smoothstep(0.3, 2.2, mote.velocity.length()))

@@ -4,6 +4,7 @@ import gpu
 import graphics { RenderPass }
 import shading { Quad, Rgb, Rgba, Vec2, black, smoothstep }
 import ../rules/basin { step_seconds }
+import ../rules/current { Current }
 import ../rules/flow { Eddy }
 import ../rules/ring { Ring }
 import ./light { Light }
@@ -31,7 +32,7 @@ pub fn Silk.new() -> Silk {
   Silk { knots: gpu.Buffer.filled_by(knots_per_ring * rings_with_threads, _ => Knot {}) }
 }
 
-pub fn Silk.step(edit self, rings: [Ring], eddies: gpu.Buffer<Eddy>) {
+pub fn Silk.step(edit self, rings: [Ring], eddies: gpu.Buffer<Eddy>, current: Current) {
   for ring in rings {
     if ring.age <= step_seconds { @lay_threads(ring, take_slot(edit @owners, ring, rings)) }
   }
@@ -39,6 +40,7 @@ pub fn Silk.step(edit self, rings: [Ring], eddies: gpu.Buffer<Eddy>) {
   @knots.each((_, edit knot) => {
     if knot.age < lifetime {
       knot.at = flow.carry(eddies.items(), knot.at, step_seconds)
+        + current.velocity_at(knot.at) * step_seconds
       knot.age += step_seconds
     }
   })
