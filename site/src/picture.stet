@@ -18,6 +18,7 @@ import ./scene/ruins
 import ./scene/silk { Silk }
 import ./scene/tail_look
 import ./scene/trial_look
+import ./scene/warning_look
 import ./scene/waves
 import ./world { World }
 
@@ -74,6 +75,7 @@ fn Picture.draw_slice(self, edit pass: RenderPass, world: World, behind: Texture
   @silk.draw(edit pass, light)
   ring_look.draw(edit pass, game.pool.rings, light)
   bubbles.draw(edit pass, game.pool, behind, light)
+  warning_look.draw(edit pass, game.pool.rings, light)
   hoop_look.draw(edit pass, game.hoop, game.progress(), :near, light)
   world.splashes.sparks.draw(edit pass, light)
   tail_look.draw(edit pass, world.tail, light)

@@ -324,3 +324,25 @@ test "the open pool's dye isn't in a trial's water, and is still there afterward
   for label in ["Finish", "Open pool"] { tab.click(label) }
   expect has_dye(tab)
 }
+
+fn is_warning(tab: BrowserTab, x: F64) -> Bool {
+  look(tab)
+  (colors_below(tab, x - 0.75, 3, 75) + colors_below(tab, x + 0.75, 3, 75)).any(it => it.is_red())
+}
+
+test "a cargo is circled in red before it leaks, in the open pool and in a trial" {
+  set_time_limit(1200s)
+
+  // In the open pool, this keeps clear of the air that the mother brings.
+  (is_trial, x) = each((false, 4.0), (true, 0.0))
+  tab = open_pool()
+  if is_trial { choose(tab, 1) }
+  flick_down(tab, x, 2.4, hold: 1500ms)
+  wait(1600ms)
+  expect not is_warning(tab, x)
+  held = numbers(tab, ".ledger").reversed()[1]
+
+  // The two whirls share the air unevenly, and the fuller starts to leak after some 3.1 seconds.
+  wait(1200ms)
+  expect is_warning(tab, x) and numbers(tab, ".ledger").reversed()[1] >= held >= 40
+}

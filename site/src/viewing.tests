@@ -51,6 +51,8 @@ pub fn Color.is_silver(self) -> Bool { @r > 110 and @b >= @r }
 
 pub fn Color.is_coral(self) -> Bool { @r > 150 and @r > @g + 30 and @r > @b + 50 }
 
+pub fn Color.is_red(self) -> Bool { @r > 210 and @g < 110 and @b < 110 }
+
 pub fn Color.is_clay(self) -> Bool { @r > @g + 25 and @g > @b + 10 }
 
 pub fn Color.is_pink(self) -> Bool { @r > 130 and @r > @g + 15 and @b > @g }

@@ -9,10 +9,13 @@ import ./hoop { Hoop }
 import ./pool { Pool, WhirlId }
 import ./ring { Ring, Side, span, turn }
 import ./spin { pull_a_step_later, spin_a_step_later, spin_of, spins, spins_a_step_later }
-import ./whirl { Whirl, meters_a_second }
+import ./whirl { Whirl, meters_a_second, rise }
 
 // Each unit of cargo lifts its ring by this many meters a second.
 const lift_per_unit: F32 = 0.003
+
+// A whirl warns this many steps before it leaks.
+const steps_of_warning = 60
 
 pub fn step(edit pool: Pool, hoop: Hoop, edit events: List<Event>, current: Current = still) {
   // Each whirl fades by just its pace, and a ring goes only once it's spent.
@@ -50,7 +53,7 @@ pub fn step(edit pool: Pool, hoop: Hoop, edit events: List<Event>, current: Curr
       to = within_water(whirl.at + velocity * step_seconds)
       points = pool.move_whirl(id, to, hoop)
       if points > 0 { events.push(:scored(to, points)) }
-      pool.fade(id, pull_lost(whirl, ring.is_sent_away))
+      pool.fade(id, pull_lost(whirl.pull, whirl.at.y, ring.is_sent_away))
     }
 
     pool.age_ring(index, step_seconds)
@@ -80,6 +83,34 @@ fn within_water(at: Vec2) -> Vec2 { vec2(at.x, at.y.clamp(0, floor_depth - core_
 
 // A whirl loses half of its pull in about two seconds, unless it breaks on the surface or its ring
 // was sent away.
-fn pull_lost(whirl: Whirl, is_sent_away: Bool) -> Size {
-  if is_sent_away or whirl.at.y < core_radius { 100 } else { 1 + whirl.pull / 200 }
+fn pull_lost(pull: Size, depth: F32, is_sent_away: Bool) -> Size {
+  if is_sent_away or depth < core_radius { 100 } else { 1 + pull / 200 }
+}
+
+// The loaded whirls that are leaking, or will be within a second if they go on as they're going.
+pub fn about_to_leak(rings: [Ring]) -> List<Whirl> {
+  eddies = flow.eddies_of(rings)
+  var found = List<Whirl>()
+  for ring in rings {
+    for side, whirl in ring.whirls {
+      if not whirl.cargo.is_empty()
+          and pull_ahead(ring, side, eddies) <= rise(whirl.cargo.units()) {
+        found.push(whirl)
+      }
+    }
+  }
+
+  found
+}
+
+// This follows the whirl's depth too, since it may be about to break on the surface.
+fn pull_ahead(ring: Ring, side: Side, eddies: [Eddy]) -> Size {
+  sinking = velocity_of(ring, side, eddies).y * step_seconds
+  var pull: Size = ring.whirls[side].pull, depth = ring.whirls[side].at.y
+  for _ in 0..steps_of_warning {
+    pull = max(pull - pull_lost(pull, depth, ring.is_sent_away), 0)
+    depth += sinking
+  }
+
+  pull
 }

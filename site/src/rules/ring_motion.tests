@@ -77,3 +77,46 @@ test "the strongest ring fades at the steady pace, by either jar or between, loa
 
   expect pool.held_units() == 2 * units
 }
+
+// ## Warnings
+
+// The steps for which a lone ring's one loaded whirl warns, before it first leaks.
+fn steps_warned(flick: Flick, units: Size) -> Int {
+  var pool = Pool(), warned = 0
+  pool.flick(flick)
+  pool.blow(units, flick.at)
+  pool.feed(WhirlId { ring: 0, side: 1 }, 0)
+  while pool.bubbles.is_empty() {
+    warning = about_to_leak(pool.rings)
+    if warned > 0 or not warning.is_empty() {
+      expect warning == [pool.rings[0].whirls[1]]
+      warned += 1
+    }
+
+    run(edit pool, 1)
+  }
+
+  warned
+}
+
+test "a whirl warns for the whole second before it leaks, whatever its cargo, and an empty one never" {
+  expect steps_warned(Flick { at: vec2(0, 2.5), heading: vec2(0, 1) }, each(1..=90)) == 60
+}
+
+test "a whirl that's heading for the surface warns about a second before it leaks there" {
+  flick = Flick { at: vec2(0, each(F32(1.5), 2, 2.5)), heading: vec2(0, -1) }
+  expect 50 <= steps_warned(flick, each(5, 20, 40)) <= 80
+}
+
+test "a loaded ring warns as soon as it's sent away" {
+  var pool = Pool()
+  for index in 0..8 {
+    pool.flick(Flick { at: vec2(F32(index) * 10, 4), heading: vec2(0, 1) })
+    pool.blow(5, vec2(0, 4))
+    pool.feed(WhirlId { ring: index, side: 0 }, 0)
+  }
+
+  expect about_to_leak(pool.rings).is_empty()
+  pool.flick(Flick { at: vec2(-10, 4), heading: vec2(0, 1) })
+  expect about_to_leak(pool.rings) == [pool.rings[0].whirls[0]]
+}
