@@ -4,16 +4,25 @@
 :root { --gold: #ffd97a; --radius: 12px; }
 html, body { margin: 0; height: 100%; overflow: hidden; background: #04294a; }
 canvas { position: fixed; inset: 0; width: 100%; height: 100%; touch-action: none; cursor: crosshair; }
-canvas, .scoreboard, .captions { -webkit-user-select: none; user-select: none; }
+canvas, .sky, .ledger { -webkit-user-select: none; user-select: none; }
 .no-gpu { position: fixed; inset: 45% 1rem auto; text-align: center; color: white; }
 
 .glass { color: white; background: rgb(4 28 58 / 0.62); border-radius: 14px; }
-.scoreboard, .captions { position: fixed; pointer-events: none; font-variant-numeric: tabular-nums; }
-.scoreboard *, .captions * { margin: 0; }
+.sky, .ledger { position: fixed; pointer-events: none; font-variant-numeric: tabular-nums; }
+.scoreboard *, .advice { margin: 0; }
+
+/* The advice is up here so that it hides no cargo. */
+.sky {
+  inset: 12px 12px auto;
+  display: grid;
+  grid-template: "score advice tools" / auto 1fr auto;
+  align-items: start;
+  gap: 6px 8px;
+}
 
 .scoreboard {
-  top: 12px;
-  left: 12px;
+  grid-area: score;
+  justify-self: start;
   display: grid;
   grid-template-columns: auto auto;
   align-items: baseline;
@@ -30,7 +39,7 @@ canvas, .scoreboard, .captions { -webkit-user-select: none; user-select: none; }
 .scoreboard progress::-moz-progress-bar { background: var(--gold); }
 .scoreboard progress::-webkit-progress-bar { background: none; }
 
-.tools { position: fixed; top: 12px; right: 12px; display: flex; padding: 3px; }
+.tools { grid-area: tools; display: flex; align-items: center; padding: 3px; pointer-events: auto; }
 .tools button { color: white; }
 
 dialog { background: #07294a; border-color: #1c5580; --border: #1c5580; }
@@ -41,7 +50,8 @@ dialog li + li { margin-top: 6px; }
 .stars .earned { color: var(--gold); }
 .stars .earned svg { fill: currentColor; }
 .trials li { margin: 0; flex-wrap: nowrap; }
-.trials button { flex: none; width: 6.5em; }
+.trials button { flex: none; width: 5.5em; padding-inline: 0; }
+.trials small { white-space: normal; }
 .result { text-align: center; }
 #result { display: grid; justify-items: center; gap: 8px; }
 #result > * { margin: 0; }
@@ -49,17 +59,22 @@ dialog li + li { margin-top: 6px; }
 #result .played { font-size: 20px; }
 .result footer { justify-content: center; }
 
-.captions { inset: auto 12px 6px; display: grid; justify-items: center; gap: 3px; text-align: center; }
-.advice { padding: 5px 14px; font-size: 14px; }
+.advice { grid-area: advice; justify-self: center; padding: 5px 14px; font-size: 14px; text-align: center; }
 .advice.urgent { color: var(--gold); }
-.ledger { font-size: 12px; color: #cfe9f5; text-shadow: 0 0 4px #021326, 0 0 2px #021326; }
+.ledger { inset: auto 12px 6px; text-align: center; font-size: 12px; color: #cfe9f5; text-shadow: 0 0 4px #021326, 0 0 2px #021326; }
 
-@media (max-width: 420px) {
-  .tools { flex-direction: column; }
+@media (max-width: 540px), (max-width: 700px) and (min-height: 481px) {
+  .sky { grid-template: "score tools" "advice advice" / 1fr auto; }
 }
 
-/* In a short window, the captions would otherwise cover the hoop. */
+@media (max-width: 440px) {
+  .sky { grid-template: "score tools" "advice tools" 1fr / 1fr auto; }
+  .tools { flex-direction: column; }
+  .advice { justify-self: start; padding: 4px 10px; font-size: 13px; }
+}
+
+/* A short window has little sky. */
 @media (max-height: 480px) {
-  .advice { padding: 2px 10px; font-size: 12px; }
+  .advice { padding: 2px 10px; font-size: 12px; line-height: 1.25; }
   .scoreboard h1 { font-size: 13px; }
 }

@@ -56,9 +56,13 @@ view Page() {
     if session.has_gpu == false {
       <p class="no-gpu">"This pool needs a browser that has WebGPU."</p>
     } else {
-      <hud.Scoreboard/>
-      <controls.Toolbar/>
-      <hud.Captions/>
+      <div class="sky">
+        <hud.Scoreboard/>
+        <hud.Advice/>
+        <controls.Toolbar/>
+      </div>
+      <controls.Overlays/>
+      <hud.CountOfAir/>
     }
     <dialog.ConfirmDialog/>
   </main>

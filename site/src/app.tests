@@ -1,4 +1,6 @@
+import shading { vec2 }
 import test_tabs { BrowserTab, becomes_true, css, open_tab, wait }
+import ./scene/framing
 import ./viewing {
   advice, color, colors_below, colors_beside, confirm_start_over, flick_down, is_asking, look,
   numbers, open_pool, point, points, start_over_button,
@@ -455,4 +457,29 @@ test "the keyboard's aim outlasts a hidden page" {
   for key in ["b", "f"] { tab.press(key) }
   wait(1s)
   expect advice(tab).starts_with("It's tiring!")
+}
+
+// ## Where the advice is
+
+test "the advice is at the top, clear of the other panels and of where the air is blown" {
+  set_time_limit(600s)
+  tab = open_pool()
+  if each(false, true) {
+    for label in ["Trials", "Trial 1"] { tab.click(label) }
+  }
+
+  // Each window comes with the depth in meters that the advice stays above.
+  for (width, height, depth) in [
+    (960, 600, 0.0), (390, 844, 0.0), (320, 600, 0.0), (844, 390, 0.0), (568, 320, 1.5),
+    (600, 800, 0.5), (440, 440, 3.0),
+  ] {
+    tab.resize(width, height)
+    view = framing.camera(F32(width) / F32(height))
+    line = F64(framing.to_window(view, vec2(0, F32(depth))).y) * F64(height)
+    words = tab.bounding_box(css(".advice"))
+    (scoreboard, tools) = (tab.bounding_box(css(".scoreboard")), tab.bounding_box(css(".tools")))
+    expect words.y + words.height <= line
+    expect not (words.overlaps(scoreboard) or words.overlaps(tools) or scoreboard.overlaps(tools))
+    expect tools.x + tools.width <= F64(width)
+  }
 }

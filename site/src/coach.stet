@@ -7,7 +7,7 @@ const tiring_pull = 1900
 pub table Advice | takes_breath: Bool | takes_flick: Bool | text: Str {
   join_in        | true               | true              | "The dolphins are playing. To join in, hold to blow bubbles, and drag to flick a ring."
   load           | true               | true              | "Hold in the shallows to blow bubbles, then drag toward the hoop and let go."
-  breathe        | true               | true              | "Hold to blow bubbles at the marked spot, then drag from it toward the hoop."
+  breathe        | true               | true              | "Hold to blow bubbles at the marked spot, then drag from above it to the hoop."
   gather         | false              | true              | "Drag from just above the silver air toward the hoop, and let go."
   follow         | false              | false             | "The ring has the air. Follow it down…"
   pass           | false              | true              | "It's tiring! Flick a new ring from right on top of it."

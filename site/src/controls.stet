@@ -47,6 +47,9 @@ pub view Toolbar() {
     <Tool label="Start over" icon={icons.rotate_ccw} on.click={start_over()}/>
     <Tool label="How to play" icon={icons.circle_question_mark} on.click={session.open(:help)}/>
   </div>
+}
+
+pub view Overlays() {
   <tooltips.Tooltips/>
   if session.visit.dialog is :help { <Help on.close={session.close_dialog()}/> }
   if session.visit.dialog is :trials { <trials.Chooser on.close={session.close_dialog()}/> }

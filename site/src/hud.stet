@@ -30,14 +30,14 @@ pub view Scoreboard() {
   </header>
 }
 
-pub view Captions() {
+pub view Advice() {
   live advice = coach.advice(session.visit.world().game, session.visit.world().pod.is_playing())
+
+  <p class="advice glass" class.urgent={@advice is :pass | :cheer} role="status">{@advice.text}</p>
+}
+
+pub view CountOfAir() {
   live count = ledger.of_game(session.visit.world().game)
 
-  <footer class="captions">
-    <p class="advice glass" class.urgent={@advice is :pass | :cheer} role="status">
-      {@advice.text}
-    </p>
-    <p class="ledger">{@count.text()}</p>
-  </footer>
+  <footer class="ledger">{@count.text()}</footer>
 }
