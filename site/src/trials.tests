@@ -1,8 +1,11 @@
+import shading { Vec2 }
 import test_tabs { BrowserTab, becomes_true, css, wait }
+import ./scene/framing
 import ./viewing {
   advice, color, colors_below, colors_beside, look, confirm_start_over, flick_down, is_asking,
   numbers, open_pool, points, start_over_button,
 }
+import ./world { World, play_by_pointer }
 
 with test_tabs
 
@@ -168,6 +171,43 @@ test "the open pool waits while a trial is played, started over and finished" {
   expect 8 <= score <= 16 and result(tab) == ["{score} scored in 3 flicks", "A new best!"]
   tab.click("Open pool")
   expect shown(tab) == left
+}
+
+fn point_in(tab: BrowserTab, width: Int, height: Int, at: Vec2) {
+  uv = framing.to_window(framing.camera(F32(width) / F32(height)), at)
+  tab.point_at(css("canvas"), F64(uv.x) * F64(width), F64(uv.y) * F64(height))
+}
+
+test "all five trials can be won in turn by pointer alone, in a wide window and on a phone" {
+  set_time_limit(1200s)
+  (width, height) = each((960, 600), (390, 844))
+  tab = open_pool()
+  tab.resize(width, height)
+  tab.set_frame_rate(30)
+  choose(tab, 1)
+  for trial in Trial.all {
+    point_in(tab, width, height, trial.spot())
+    tab.pointer_down()
+    expect becomes_true(4s, () => scoreboard(tab)[2] == "0 breath")
+    tab.pointer_up()
+
+    // The page doesn't say where its rings are, so a rehearsal does.
+    var rehearsal = World(1.6, 1, trial: trial)
+    for start in play_by_pointer(edit rehearsal, trial) {
+      // The whole breath may have scored with a flick to spare.
+      if points(tab) == 100 { break }
+      point_in(tab, width, height, start)
+      tab.pointer_down()
+      point_in(tab, width, height, trial.hoop().at)
+      tab.pointer_up()
+      wait(1333ms)
+    }
+
+    expect becomes_true(5s, () => points(tab) >= trial.goal)
+    if result(tab).is_empty() { tab.click("Finish") }
+    expect result(tab)[1] == "A new best!" and offers(tab).has("Next trial") == (trial != :fifth)
+    if trial != :fifth { tab.click("Next trial") }
+  }
 }
 
 // ## Bests

@@ -160,22 +160,31 @@ fn flick_at_hoop(edit world: World, from: Vec2) {
   world.release()
 }
 
+// Blows the whole breath, and flicks from above the spot and then from the newest ring every 80
+// steps. Returns where each flick began.
+pub fn play_by_pointer(edit world: World, rules: Trial) -> List<Vec2> {
+  world.press(vec2(0.5, 0.5))
+  while world.game.breath() != 0 { _ = world.step() }
+  world.release()
+
+  var starts: List<Vec2> = [rules.spot() - vec2(0, 0.5)]
+  flick_at_hoop(edit world, starts[0])
+  for k in 1..rules.flicks {
+    for _ in 0..80 { _ = world.step() }
+    starts.push(world.game.pool.rings.last()?.center() else panic("the ring has gone"))
+    flick_at_hoop(edit world, starts[k])
+  }
+
+  starts
+}
+
 test "each trial can be won by pointer, in a wide window and on a phone" {
   (rules, aspect) = (each(Trial.all), each(F32(960) / 600, F32(390) / 844))
   var world = World(aspect, each(0..10), trial: rules)
   expect rules.spot_x.abs() + 0.5 < world.game.half_width
   expect rules.hoop_x.abs() + rules.width / 2 + 0.2 < world.game.half_width
 
-  world.press(vec2(0.5, 0.5))
-  while world.game.breath() != 0 { _ = world.step() }
-  world.release()
-  flick_at_hoop(edit world, rules.spot() - vec2(0, 0.5))
-  for _ in 1..rules.flicks {
-    for _ in 0..80 { _ = world.step() }
-    newest = world.game.pool.rings.last() else panic("the ring has gone")
-    flick_at_hoop(edit world, newest.center())
-  }
-
+  _ = play_by_pointer(edit world, rules)
   run(edit world, 10)
   expect world.game.pool.tally.score >= rules.goal
 }
