@@ -299,6 +299,23 @@ test "if saving fails, the result says so, and the best lasts until the page clo
   expect listed_bests(tab)[0] == "Best: 50 scored in 3 flicks"
 }
 
+test "a best that couldn't be saved is saved with the next, once there's room" {
+  set_time_limit(600s)
+  tab = open_pool()
+  tab.set_storage_full(true)
+  choose(tab, 1)
+  deliver(tab, 1)
+  tab.click("Finish")
+  unsaved = points(tab)
+  expect tab.is_visible(css(".result .alert"))
+
+  tab.set_storage_full(false)
+  tab.click("Try again")
+  deliver(tab, 13)
+  expect not tab.is_visible(css(".result .alert"))
+  expect tab.stored_file("bests/1-{unsaved}-3") is not none
+}
+
 test "two tabs that end a trial at the same moment both keep the better result" {
   set_time_limit(900s)
   (first, second) = (open_pool(), open_pool())
