@@ -2,9 +2,11 @@ import browser
 import widgets/dialog
 import ./controls
 import ./hud
+import ./results
 import ./rules/game { Game }
 import ./rules/gathering
 import ./rules/motion
+import ./rules/outcome
 import ./rules/pool { Pool }
 import ./rules/ring_motion
 import ./session
@@ -38,6 +40,10 @@ claim never uses Pool.surface except [motion.step]
 claim never uses Pool.fade except [Game.step]
 claim never uses Game.step except [World.step]
 claim never uses World.step except [Visit.step]
+
+// Only the end of a trial makes a result, and no other is recorded.
+claim never uses outcome.outcome_of except [Visit.finish]
+claim never uses results.record except [session.record_any_result]
 
 view Page() {
   <main class="dark" on.keydown={controls.press_key(event)}>

@@ -80,6 +80,8 @@ pub fn leave() { @visit.leave() }
 
 // A trial stands still once it has ended, so this meets each result only once.
 fn record_any_result() {
+  claim before results.record(played) { old @visit.outcome == played }
+
   if @visit.outcome is some(played) { results.record(played) }
 }
 

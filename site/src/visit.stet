@@ -27,6 +27,9 @@ pub type Visit {
   claim every method except [begin, leave] {
     if old @outcome is not none { @outcome == old @outcome }
   }
+  claim every method except [step, finish] {
+    if old @outcome is none { @outcome is none }
+  }
   // The open pool waits during a trial, and only its own Start over loses its score or its air.
   claim every method {
     if old @attempt is not none { identical(@open_pool, old @open_pool) }
@@ -86,7 +89,7 @@ pub fn Visit.resize(edit self, aspect: F32) {
 // Moves on by one step, and returns what happened in it.
 pub fn Visit.step(edit self) -> List<Event> {
   claim World.step.calls.size == (if old @stands_still() { 0 } else { 1 })
-  claim if not old @stands_still() { (@outcome is not none) == @world().game.is_spent() }
+  claim if not old @stands_still() { (@outcome is not none) == @world().game.must_end() }
 
   if @stands_still() { return [] }
   events = if edit @attempt is some(world) { world.step() } else { @open_pool.step() }
@@ -134,7 +137,11 @@ pub fn Visit.start_over(edit self, seed: Int) {
   }
 }
 
-pub fn Visit.finish(edit self) { @outcome = outcome_of(@world().game) }
+pub fn Visit.finish(edit self) {
+  claim (@outcome is not none) == (@attempt is not none)
+
+  @outcome = outcome_of(@world().game)
+}
 
 // Goes back to the open pool, from a trial's result.
 pub fn Visit.leave(edit self) {

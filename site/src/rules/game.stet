@@ -70,13 +70,15 @@ pub fn Game.is_hoop_full(self) -> Bool { @filled >= @goal() }
 
 // Whether a trial has nothing left to score, or nothing left to carry it down.
 pub fn Game.is_spent(self) -> Bool {
-  spec tally = @pool.tally
-  claim result
-    == (@trial is some(rules)
-      and (tally.score + tally.surfaced.silver == 100
-        or (@pool.flicks == rules.flicks and @pool.rings.is_empty())))
-
   (@breath() == 0 and not @pool.has_silver()) or (not @can_flick() and @pool.rings.is_empty())
+}
+
+// The same, as the claims state it. Each unit that isn't breath or silver in the water has either
+// scored or surfaced as silver.
+pub spec fn Game.must_end(self) -> Bool {
+  @trial is some(rules)
+    and (@pool.tally.score + @pool.tally.surfaced.silver == 100
+      or (@pool.flicks == rules.flicks and @pool.rings.is_empty()))
 }
 
 // Where the jars' mouths are.

@@ -24,7 +24,9 @@ pub fn Ledger.new(pool: Pool) -> Ledger {
 
 pub fn of_game(game: Game) -> Ledger {
   claim (result.breath is none) == (game.trial is none)
-  claim result == Ledger { ..Ledger(game.pool), breath: result.breath }
+  claim result.blown == game.pool.tally.blown
+  claim result.loose == game.pool.bubbles.sum(bubble => bubble.air.silver + bubble.air.gold)
+  claim result.surfaced == game.pool.tally.surfaced.silver + game.pool.tally.surfaced.gold
 
   Ledger { ..Ledger(game.pool), breath: game.breath() }
 }

@@ -13,7 +13,8 @@ data Circle { at: Vec2, radius: F32 }
 
 pub fn draw(edit pass: RenderPass, rings: [Ring], light: Light) {
   gap = 0.2 + sin(light.time * 14) * 0.05
-  circles = ring_motion.about_to_leak(rings).map(whirl => Circle { at: whirl.at, radius: radius_of(whirl.cargo) + gap })
+  circles = ring_motion.about_to_leak(rings)
+    .map(whirl => Circle { at: whirl.at, radius: radius_of(whirl.cargo) + gap })
   pass.draw_quads(
     gpu.Buffer.of(circles),
     :alpha,
@@ -23,5 +24,6 @@ pub fn draw(edit pass: RenderPass, rings: [Ring], light: Light) {
 }
 
 fn Circle.color_at(self, at: Vec2, light: Light) -> Rgba {
-  rgb(2.6, 0.06, 0.02).with_alpha(light.coverage(((at - @at).length() - @radius).abs() - half_thickness))
+  rgb(2.6, 0.06, 0.02)
+    .with_alpha(light.coverage(((at - @at).length() - @radius).abs() - half_thickness))
 }
