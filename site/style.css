@@ -71,6 +71,9 @@ dialog li + li { margin-top: 6px; }
   .sky { grid-template: "score tools" "advice tools" 1fr / 1fr auto; }
   .tools { flex-direction: column; }
   .advice { justify-self: start; padding: 4px 10px; font-size: 13px; }
+  .trials li { display: grid; grid-template-columns: auto 1fr; gap: 2px 12px; padding-block: 8px; }
+  .trials button { grid-row: span 2; }
+  .trials .best, .trials small { font-size: 13px; }
 }
 
 /* A short window has little sky. */

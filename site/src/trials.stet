@@ -39,7 +39,7 @@ view Choice(trial: Trial) {
       "Trial {trial.number()}"
     </button>
     <div>
-      <span class="best">{describe_best(@best)}</span>
+      <div class="best">{describe_best(@best)}</div>
       <small>
         "Goal {trial.goal}, {trial.flicks} flicks"
         if trial.current.is_flowing() { ", a current" }
