@@ -8,10 +8,10 @@ import ./current { Current, still }
 import ./event { Event }
 import ./hoop { Hoop }
 import ./motion
-import ./pool { Pool }
+import ./pool { Pool, Tally }
 import ./ring { Flick }
 import ./spin { spins, spins_a_step_later }
-import ./trial { Trial, full_breath }
+import ./trial { Trial, breath_reach, full_breath }
 
 // A full hoop stays for this many steps, so that the rest of a cargo can follow through it.
 const steps_to_linger = 150
@@ -33,7 +33,7 @@ pub type Game {
   rng: Rng,
 }
   // A game keeps its score and its air from round to round.
-  claim every method { @pool.tally.follows(old @pool.tally) }
+  claim every method except [breathe_in] { @pool.tally.follows(old @pool.tally) }
   // Only points fill a hoop.
   claim 0 <= @filled <= @pool.tally.score
   claim every pub method except [step] { @round == old @round and @filled == old @filled }
@@ -114,6 +114,18 @@ pub fn Game.blow(edit self, near: Vec2) {
   at = vec2(source.x + (x - 0.5) * 0.8, source.y.clamp(0.9, shallows) - y * 0.3)
   units = 1 + @rng.below(2)
   @pool.blow(min(units, @breath() else units), at)
+}
+
+// Draws the loose silver around a trial's air spot back into the breath.
+pub fn Game.breathe_in(edit self) {
+  claim if old @trial is none { identical(self, old self) }
+
+  // It costs no point and no flick, brings back no air that has surfaced, and touches no ring.
+  claim @pool.tally == Tally { ..old @pool.tally, blown: @pool.tally.blown }
+  claim @pool.flicks == old @pool.flicks and identical(@pool.rings, old @pool.rings)
+
+  spot = @trial?.spot() else return
+  @pool.take_back(spot, breath_reach)
 }
 
 // Moves on by one step, and returns all that has happened since the last.

@@ -1,4 +1,7 @@
 import shading { direction }
+import ./air { Air }
+import ./bubble { Bubble }
+import ./pool { WhirlId }
 import ./whirl { Pull }
 
 const down = vec2(0, 1)
@@ -164,4 +167,79 @@ test "the strongest ring fades no faster in the current" {
   _ = run(edit game, 30)
   expect game.pool.rings[0].whirls.all(core => core.pull == 2740)
   expect game.pool.rings[0].center().x.is_near(0.5, 0.001)
+}
+
+// ## Breathing in
+
+test "breathing in takes a bubble that's 2 m from the spot, and leaves one at 2.01 m" {
+  var game = Game(9, 1, trial: :fourth)
+  game.pool.blow(7, vec2(3, 0.5))
+  game.pool.blow(5, vec2(0.99, 2.5))
+  expect game.breath() == 88
+  for _ in 0..2 {
+    game.breathe_in()
+    expect game.breath() == 95
+    expect game.pool.bubbles == [Bubble { air: Air { silver: 5 }, at: vec2(0.99, 2.5) }]
+  }
+}
+
+test "the reach is a circle round each trial's own spot" {
+  rules = each(Trial.all)
+  var game = Game(9, 1, trial: rules)
+  for index, offset in [vec2(2, 0), vec2(0, 2), vec2(-1.4, 1.4), vec2(1.5, -1.5), vec2(0, 2.01)] {
+    game.pool.blow(1 << index, rules.spot() + offset)
+  }
+
+  game.breathe_in()
+  expect game.pool.bubbles.map(loose => loose.air.silver) == [8, 16] and game.breath() == 76
+}
+
+test "breathing in leaves a cargo that's right on the spot, and works with no flick left" {
+  var game = Game(9, 1, trial: :first)
+  for _ in 0..3 { game.flick(Flick { at: vec2(0.75, 2.5), heading: down }) }
+  for units in [30, 9, 4] { game.pool.blow(units, vec2(0, 2.5)) }
+  game.pool.surface(2)
+  game.pool.feed(WhirlId { ring: 0, side: 0 }, 0)
+  rings = copy game.pool.rings
+  game.breathe_in()
+  expect game.pool.rings == rings and game.pool.bubbles.is_empty()
+  expect (game.breath(), game.flicks_left(), game.pool.tally.surfaced.silver) == (66, 0, 4)
+}
+
+test "gold stays in the water, even from a bubble whose silver is breathed in" {
+  var game = Game(9, 1, trial: :first)
+  for index, units in [6, 10] {
+    game.pool.blow(units, vec2(0, 7))
+    for way in [down, down * -5] { _ = game.pool.move_bubble(index, way, 1, game.hoop) }
+  }
+
+  game.pool.blow(3, vec2(0, 3))
+  game.pool.merge(1, 2)
+  game.breathe_in()
+  expect game.pool.bubbles.map(loose => (loose.air, loose.at))
+    == [(Air { gold: 6 }, vec2(0, 3)), (Air { gold: 10 }, vec2(0, 3))]
+  expect (game.breath(), game.pool.tally.score) == (84, 16)
+}
+
+test "air that has scored rises past the spot, and no breath brings it back to score again" {
+  var game = Game(9, 1, trial: :first), has_passed_the_spot = false
+  score(edit game, 60)
+  for _ in 0..1800 {
+    _ = game.step()
+    game.breathe_in()
+    expect (game.breath(), game.pool.tally.score) == (40, 60)
+    if game.pool.bubbles.any(loose => (loose.at - vec2(0, 2.5)).length() < 2) {
+      has_passed_the_spot = true
+    }
+  }
+
+  expect has_passed_the_spot and game.pool.tally.surfaced == Air { gold: 60 }
+}
+
+test "the open pool has no breath to draw air into" {
+  var game = Game(9, 1)
+  game.blow(vec2(0, 2.5))
+  before = copy game.pool
+  game.breathe_in()
+  expect game.pool == before
 }

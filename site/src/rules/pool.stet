@@ -43,9 +43,9 @@ pub type Pool {
   // Every ring came from a flick that was counted.
   claim @rings.size <= @flicks
   claim every method except [flick] { @flicks == old @flicks }
-  // No count ever falls, and each has only its own ways to rise.
-  claim every method { @tally.follows(old @tally) }
-  claim every method except [blow] { @tally.blown == old @tally.blown }
+  // No count falls, except when air is taken back, and each has only its own ways to change.
+  claim every method except [take_back] { @tally.follows(old @tally) }
+  claim every method except [blow, take_back] { @tally.blown == old @tally.blown }
   claim every method except [surface] { @tally.surfaced == old @tally.surfaced }
   claim every method except [move_bubble, move_whirl] { @tally.score == old @tally.score }
   // Nothing else weakens a ring, takes it out or sends it away.
@@ -103,6 +103,18 @@ pub fn Pool.blow(edit self, units: Size, at: Vec2) {
   @tally.blown += units
 }
 
+// Takes the silver out of each loose bubble in reach, as if it had never been blown. Gold stays,
+// since it would be blown again as silver, and could score twice.
+pub fn Pool.take_back(edit self, spot: Vec2, reach: F32) {
+  claim @tally == Tally { ..old @tally, blown: @tally.blown }
+
+  for edit loose in @bubbles {
+    if (loose.at - spot).length() <= reach { @tally.blown -= replace(edit loose.air.silver, 0) }
+  }
+
+  @bubbles.retain(loose => not loose.air.is_empty())
+}
+
 // Returns the points that the move earns.
 pub fn Pool.move_bubble(edit self, index: Size, velocity: Vec2, seconds: F32, hoop: Hoop) -> Size {
   spec before = old @bubbles[index]
@@ -146,7 +158,7 @@ pub fn Pool.split(edit self, index: Size, apart: Vec2) {
   @bubbles.push(Bubble { air: half, at: above_floor(whole.at + apart) })
 }
 
-// This is the only way that air leaves the pool. The last bubble in the list takes its position.
+// This is the only way that air is lost. The last bubble in the list takes its position.
 pub fn Pool.surface(edit self, index: Size) {
   claim @tally == Tally { ..old @tally, surfaced: @tally.surfaced }
   claim @tally.surfaced.units() == old (@tally.surfaced.units() + @bubbles[index].air.units())

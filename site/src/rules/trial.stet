@@ -8,6 +8,9 @@ import ./hoop { Hoop }
 // The units of air that a trial starts with.
 pub const full_breath = 100
 
+// Breathing in reaches this many meters from the air spot.
+pub const breath_reach: F32 = 2
+
 // Measures are in meters, and x runs rightward from the middle. `depth` and `width` are the hoop's.
 pub table Trial | spot_x: F32 | hoop_x: F32 | depth: F32 | width: F32 | current: Current
     | flicks: Size | goal: Size {
