@@ -4,7 +4,7 @@
 :root { --gold: #ffd97a; --radius: 12px; }
 html, body { margin: 0; height: 100%; overflow: hidden; background: #04294a; }
 canvas { position: fixed; inset: 0; width: 100%; height: 100%; touch-action: none; cursor: crosshair; }
-canvas, .sky, .ledger { -webkit-user-select: none; user-select: none; }
+canvas, .sky, .breathe, .ledger { -webkit-user-select: none; user-select: none; }
 .no-gpu { position: fixed; inset: 45% 1rem auto; text-align: center; color: white; }
 
 .glass { color: white; background: rgb(4 28 58 / 0.62); border-radius: 14px; }
@@ -40,7 +40,8 @@ canvas, .sky, .ledger { -webkit-user-select: none; user-select: none; }
 .scoreboard progress::-webkit-progress-bar { background: none; }
 
 .tools { grid-area: tools; display: flex; align-items: center; padding: 3px; pointer-events: auto; }
-.tools button { color: white; }
+.tools button, .breathe button { color: white; }
+.breathe { position: fixed; inset: auto 12px 40px auto; padding: 3px; }
 
 dialog { background: #07294a; border-color: #1c5580; --border: #1c5580; }
 dialog h2 { font: italic 20px/1.3 Georgia, serif; color: var(--gold); }

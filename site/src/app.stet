@@ -68,6 +68,7 @@ view Page() {
         <hud.Advice/>
         <controls.Toolbar/>
       </div>
+      <controls.BreatheIn/>
       <controls.Overlays/>
       <hud.CountOfAir/>
     }

@@ -9,26 +9,31 @@ import ./sound
 import ./tail { Order }
 import ./trials
 
-const commands: List<Command<Order>> = [
-  Command { id: :blow, label: "Blow bubbles", keys: "b" },
-  Command { id: :flick, label: "Flick a ring", keys: "f" },
-  Command { id: :move(vec2(-0.5, 0)), label: "Move left", keys: "left" },
-  Command { id: :move(vec2(0.5, 0)), label: "Move right", keys: "right" },
-  Command { id: :move(vec2(0, -0.5)), label: "Move up", keys: "up" },
-  Command { id: :move(vec2(0, 0.5)), label: "Move down", keys: "down" },
-  Command { id: :turn(0.26), label: "Turn clockwise", keys: "a" },
-  Command { id: :turn(-0.26), label: "Turn counterclockwise", keys: "d" },
-  Command { id: :add_pull(400), label: "Make the flick stronger", keys: "w" },
-  Command { id: :add_pull(-400), label: "Make the flick gentler", keys: "s" },
+type Request = tail(Order) | breathe_in
+
+const commands: List<Command<Request>> = [
+  Command { id: :tail(:blow), label: "Blow bubbles", keys: "b" },
+  Command { id: :breathe_in, label: "Breathe in, during a trial", keys: "i" },
+  Command { id: :tail(:flick), label: "Flick a ring", keys: "f" },
+  Command { id: :tail(:move(vec2(-0.5, 0))), label: "Move left", keys: "left" },
+  Command { id: :tail(:move(vec2(0.5, 0))), label: "Move right", keys: "right" },
+  Command { id: :tail(:move(vec2(0, -0.5))), label: "Move up", keys: "up" },
+  Command { id: :tail(:move(vec2(0, 0.5))), label: "Move down", keys: "down" },
+  Command { id: :tail(:turn(0.26)), label: "Turn clockwise", keys: "a" },
+  Command { id: :tail(:turn(-0.26)), label: "Turn counterclockwise", keys: "d" },
+  Command { id: :tail(:add_pull(400)), label: "Make the flick stronger", keys: "w" },
+  Command { id: :tail(:add_pull(-400)), label: "Make the flick gentler", keys: "s" },
 ]
 
 var listener = shortcuts.Listener()
 
 pub fn press_key(event: KeyEvent) {
-  order = @listener.press(event, commands) else return
-
-  // A key that's held down would otherwise pile rings on top of each other.
-  if not (event.repeat and order is :flick) { session.obey(order) }
+  request = @listener.press(event, commands) else return
+  match request {
+    // A key that's held down would otherwise pile rings on top of each other.
+    :tail(order) => if not (event.repeat and order is :flick) { session.obey(order) }
+    :breathe_in => session.breathe_in()
+  }
 }
 
 pub view Toolbar() {
@@ -47,6 +52,17 @@ pub view Toolbar() {
     <Tool label="Start over" icon={icons.rotate_ccw} on.click={start_over()}/>
     <Tool label="How to play" icon={icons.circle_question_mark} on.click={session.open(:help)}/>
   </div>
+}
+
+// This is far from the toolbar, where a hurried press might land on Finish.
+pub view BreatheIn() {
+  if session.visit.attempt is not none {
+    <div class="breathe glass">
+      <button class="ghost" aria-keyshortcuts="I" on.click={session.breathe_in()}>
+        "Breathe in"
+      </button>
+    </div>
+  }
 }
 
 pub view Overlays() {
@@ -101,6 +117,9 @@ view Help(on.close) {
     </ol>
     <p>
       "In a trial, the jars are dry. You have one breath, which comes out at the marked spot, and a few flicks."
+    </p>
+    <p>
+      "To take back the loose silver air within 2 m of that spot, press “Breathe in” or the key I. It's free. Gold air stays in the water."
     </p>
     <details>
       <summary>"Playing by keyboard"</summary>

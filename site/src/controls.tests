@@ -10,8 +10,9 @@ fn closest_by_keys(wanted: Flick) -> Flick {
   tail.obey(edit game, :blow)
   while replace(edit is_closer, false) {
     for command in commands {
+      :tail(order) = command.id else continue
       var tried = copy tail
-      tried.obey(edit game, command.id)
+      tried.obey(edit game, order)
       if difference(aim_of(tried), wanted) < difference(aim_of(tail), wanted) - 0.001 {
         (tail, is_closer) = (tried, true)
       }

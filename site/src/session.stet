@@ -56,6 +56,8 @@ task cancel_press_when_hidden {
 
 pub fn obey(order: Order) { @visit.obey(order) }
 
+pub fn breathe_in() { @visit.breathe_in() }
+
 pub fn start_over() { @visit.start_over(new_seed()) }
 
 pub fn open(dialog: Dialog) { @visit.open(dialog) }

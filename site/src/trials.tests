@@ -1,5 +1,5 @@
-import shading { Vec2 }
-import test_tabs { BrowserTab, becomes_true, css, wait }
+import shading { Vec2, vec2 }
+import test_tabs { BoundingBox, BrowserTab, becomes_true, css, wait }
 import ./scene/framing
 import ./viewing {
   advice, color, colors_below, colors_beside, look, confirm_start_over, flick_down, is_asking,
@@ -339,6 +339,110 @@ test "two tabs that end a trial at the same moment both keep the better result" 
     reload(tab)
     expect listed_bests(tab)[0] == "Best: {higher} scored in 3 flicks"
   }
+}
+
+// ## Breathing in
+
+fn count_of_air(tab: BrowserTab) -> List<Text> { tab.texts(css(".ledger")) }
+
+test "a whole breath can be taken back by the key I, and the trial goes on" {
+  set_time_limit(600s)
+  tab = open_pool()
+  choose(tab, 1)
+  for _ in 0..13 { tab.press("b") }
+  wait(500ms)
+  expect count_of_air(tab) == ["100 = 0 breath + 100 loose + 0 in rings + 0 surfaced"]
+  tab.press("i")
+  expect_fresh_first_trial(tab)
+
+  tab.set_frame_rate(15)
+  wait(1m)
+  expect_fresh_first_trial(tab)
+  expect result(tab).is_empty()
+}
+
+test "the key I does nothing behind the help or a result" {
+  set_time_limit(300s)
+  tab = open_pool()
+  choose(tab, 1)
+  tab.press("b")
+  before = count_of_air(tab)
+  expect numbers(tab, ".ledger")[2] >= 8
+
+  tab.click("How to play")
+  expect tab.has_text(css("dialog"), "press “Breathe in” or the key I")
+  tab.press("i")
+  tab.click("Playing by keyboard")
+  expect tab.is_visible("Breathe in, during a trial")
+  tab.click("Dive in")
+  expect count_of_air(tab) == before
+
+  tab.click("Finish")
+  tab.press("i")
+  expect count_of_air(tab) == before
+}
+
+test "the open pool has no Breathe in, and the key I takes no air from it" {
+  set_time_limit(300s)
+  tab = open_pool()
+  tab.press("b")
+  before = count_of_air(tab)
+  expect numbers(tab, ".ledger")[1] >= 8 and not tab.is_visible("Breathe in")
+  tab.press("i")
+  expect count_of_air(tab) == before
+
+  choose(tab, 1)
+  expect tab.is_visible("Breathe in")
+  for label in ["Finish", "Open pool"] { tab.click(label) }
+  expect not tab.is_visible("Breathe in")
+}
+
+// Where a rectangle of the pool is in a window of this size.
+fn box_around(width: Int, height: Int, center: Vec2, half_size: Vec2) -> BoundingBox {
+  camera = framing.camera(F32(width) / F32(height))
+  corner = (center - half_size - camera.top_left) * (F32(height) / camera.size.y)
+  size = half_size * (2 * F32(height) / camera.size.y)
+  BoundingBox { x: F64(corner.x), y: F64(corner.y), width: F64(size.x), height: F64(size.y) }
+}
+
+test "Breathe in covers nothing that matters, and a press on it blows no bubble" {
+  set_time_limit(600s)
+  (width, height) = each((960, 600), (390, 844), (844, 390))
+  tab = open_pool()
+  tab.resize(width, height)
+  open_every_trial(tab)
+  for trial in Trial.all {
+    choose(tab, trial.number())
+    button = tab.bounding_box(css(".breathe"))
+    expect 0 < button.x < F64(width) - button.width and 0 < button.y < F64(height) - button.height
+    spot = box_around(width, height, trial.spot(), vec2(0.7, 0.7))
+    hoop = box_around(width, height, trial.hoop().at, vec2(trial.width / 2 + 0.2, 0.6))
+    panels = tab.bounding_boxes(css(".scoreboard, .advice, .tools, .ledger"))
+    expect panels.size == 4 and not (panels + [spot, hoop]).any(other => button.overlaps(other))
+
+    for is_finger in [false, true] {
+      tab.press("b")
+      expect scoreboard(tab)[2] != "100 breath"
+      if is_finger { tab.tap("Breathe in") } else { tab.click("Breathe in") }
+      wait(400ms)
+      expect count_of_air(tab) == ["100 = 100 breath + 0 loose + 0 in rings + 0 surfaced"]
+    }
+
+    for label in ["Finish", "Open pool"] { tab.click(label) }
+  }
+}
+
+test "a drag that's let go over Breathe in flicks its ring, and takes no air back" {
+  set_time_limit(300s)
+  tab = open_pool()
+  choose(tab, 1)
+  tab.press("b")
+  breath = scoreboard(tab)[2]
+  viewing.point(tab, 4, 3)
+  tab.pointer_down()
+  tab.point_at("Breathe in", 20.0, 10.0)
+  tab.pointer_up()
+  expect scoreboard(tab)[2..] == [breath, "2 flicks left"]
 }
 
 // ## The picture

@@ -37,8 +37,8 @@ pub type Visit {
   claim every method except [start_over] {
     @open_pool.game.pool.tally.follows(old @open_pool.game.pool.tally)
   }
-  // Only Start over does that to a trial that hasn't ended.
-  claim every method except [start_over] {
+  // Only Start over does that to a trial that hasn't ended, though breathing in takes air back.
+  claim every method except [start_over, breathe_in] {
     if old @attempt is some(was) and old @outcome is none {
       @attempt is some(now) and now.game.pool.tally.follows(was.game.pool.tally)
     }
@@ -81,6 +81,17 @@ pub fn Visit.end_press(edit self) {
 }
 
 pub fn Visit.obey(edit self, order: Order) { @play((edit world) => world.obey(order)) }
+
+pub fn Visit.breathe_in(edit self) {
+  // It costs no point and no flick, brings back no air that has surfaced, and touches no ring.
+  spec was = old @world().game.pool
+  claim @world().game.pool.tally.score == was.tally.score
+  claim @world().game.pool.tally.surfaced == was.tally.surfaced
+  claim @world().game.pool.flicks == was.flicks and identical(@world().game.pool.rings, was.rings)
+  claim if old @attempt is none { identical(self, old self) }
+
+  @play((edit world) => world.breathe_in())
+}
 
 pub fn Visit.resize(edit self, aspect: F32) {
   if edit @attempt is some(world) { world.resize(aspect) } else { @open_pool.resize(aspect) }

@@ -138,7 +138,16 @@ test "a dialog ends a trial's hold or drag at no cost" {
   expect (visit.world().game.breath(), visit.world().game.flicks_left()) == (100, 3)
 }
 
-type Input = press(u8, u8) | drag(u8, u8) | release | cancel | blow | flick | resize(u8) | wait(u8)
+type Input =
+  | press(u8, u8)
+  | drag(u8, u8)
+  | release
+  | cancel
+  | blow
+  | flick
+  | breathe_in
+  | resize(u8)
+  | wait(u8)
 
 fn give(edit visit: Visit, input: Input) {
   match input {
@@ -148,6 +157,7 @@ fn give(edit visit: Visit, input: Input) {
     :cancel => visit.end_press()
     :blow => for _ in 0..4 { visit.obey(:blow) }
     :flick => visit.obey(:flick)
+    :breathe_in => visit.breathe_in()
     :resize(width) => visit.resize(0.2 + F32(width) / 50)
     :wait(steps) => run(edit visit, steps / 4)
   }
@@ -166,4 +176,67 @@ test "nothing moves a trial that's behind a dialog or has ended" (
   for input in behind { give(edit visit, input) }
   if dialog is none { visit.start_over(3) }
   expect visit.world().game.pool == pool and visit.outcome == outcome
+}
+
+// ## Breathing in
+
+test "a second after a flick, breathing in leaves the ring, its cargo and the flicks as they were" {
+  var visit = in_trial(:first)
+  for _ in 0..13 { visit.obey(:blow) }
+  flick_down(edit visit, 0, 2)
+  run(edit visit, 60)
+  rings = copy visit.world().game.pool.rings
+  expect rings is [ring] and ring.units() > 0
+
+  visit.breathe_in()
+  expect visit.world().game.pool.rings == rings and visit.world().game.flicks_left() == 2
+}
+
+test "a breath that was taken back ten times still reaches the goal, in just its own flicks" {
+  var visit = Visit(1.6, 1)
+  visit.begin(:first, each(0..10))
+  for _ in 0..10 {
+    for _ in 0..13 { visit.obey(:blow) }
+    expect visit.world().game.breath() == 0
+    run(edit visit, 30)
+    visit.breathe_in()
+    expect visit.world().game.breath() == 100
+  }
+
+  for _ in 0..13 { visit.obey(:blow) }
+  flick_down(edit visit, 0, 2)
+  for newest in 0..2 {
+    run(edit visit, 80)
+    from = visit.world().game.pool.rings[newest].center()
+    flick_down(edit visit, from.x, from.y)
+  }
+
+  run(edit visit, 900)
+  expect visit.outcome is some(result) and result.score >= 40 and result.flicks == 3
+}
+
+test "after any play, breathing in gains just the silver that's loose within 2 m of the spot" (
+  trial: Trial,
+  inputs: [Input; 12],
+) {
+  var visit = in_trial(trial)
+  for input in inputs { give(edit visit, input) }
+  if visit.outcome is not none { return }
+  was = copy visit.world().game.pool
+  near = was.bubbles.filter(loose => (loose.at - vec2(trial.spot_x, 2.5)).length() <= 2)
+
+  visit.breathe_in()
+  game = visit.world().game
+  breath = game.breath() else panic("a trial has a breath")
+  expect breath == 100 - was.tally.blown + near.sum(loose => loose.air.silver)
+  expect breath + game.pool.loose_units() + was.held_units() + was.tally.surfaced.units() == 100
+  expect game.pool.rings == was.rings and game.pool.flicks == was.flicks
+}
+
+test "in the open pool, breathing in takes no air, and doesn't interrupt the dolphins" {
+  var visit = Visit(1.6, 1)
+  while visit.world().game.pool.bubbles.size < 10 { run(edit visit, 1) }
+  before = copy visit.world().game.pool
+  visit.breathe_in()
+  expect visit.world().game.pool == before and visit.world().pod.is_playing()
 }

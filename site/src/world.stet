@@ -18,7 +18,9 @@ pub type World {
   pub readonly splashes: Splashes = Splashes(),
 }
   // The tail and the dolphins are handed the game, but can't lose its score or its air.
-  claim every method except [start_over] { @game.pool.tally.follows(old @game.pool.tally) }
+  claim every method except [start_over, breathe_in] {
+    @game.pool.tally.follows(old @game.pool.tally)
+  }
   claim every method { @game.trial == old @game.trial }
 
 // `aspect` is the window's width over its height.
@@ -52,6 +54,8 @@ pub fn World.obey(edit self, order: Order) {
   @tail.obey(edit @game, order)
   @pod.make_way()
 }
+
+pub fn World.breathe_in(edit self) { @game.breathe_in() }
 
 // Begins a new game of the same kind, in which the viewer goes first.
 pub fn World.start_over(edit self, seed: Int) {
