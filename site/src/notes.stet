@@ -10,6 +10,7 @@ const scale: [F64; _] = [523.25, 587.33, 659.25, 783.99, 880.0, 1046.5]
 pub fn for_event(event: Event) -> List<Note> {
   match event {
     :flicked(_) => [Note { pitch: 190.0, seconds: 0.5, volume: 0.25, slide: 0.35 }]
+    :breathed_in(_) => []
     :passed(_) => [Note { pitch: 330.0, seconds: 0.3, volume: 0.08, slide: 1.5 }]
     :scored(_, points) => [chime(scale[(points / 5).clamp(0, scale.size - 1)], 0.0)]
     :filled(_) => List.filled_by(scale.size, k => chime(scale[k], 0.2 + F64(k) * 0.09))

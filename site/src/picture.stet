@@ -73,6 +73,7 @@ fn Picture.draw_slice(self, edit pass: RenderPass, world: World, behind: Texture
   hoop_look.draw(edit pass, game.hoop, game.progress(), :far, light)
   @motes.draw(edit pass, light)
   @silk.draw(edit pass, light)
+  world.splashes.ripples.draw(edit pass, light)
   ring_look.draw(edit pass, game.pool.rings, light)
   bubbles.draw(edit pass, game.pool, behind, light)
   warning_look.draw(edit pass, game.pool.rings, light)

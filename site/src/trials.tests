@@ -469,6 +469,27 @@ test "a trial shows its air spot and its hoop, and a current only if it has one"
   expect (green_at(tab, 5.9) > green_at(tab, 6.15) + 16) == (trial == :fifth)
 }
 
+// Whether there's a bright line at about this distance to the left of trial 4's spot, and below it.
+fn has_ripple(tab: BrowserTab, radius: F64) -> Bool {
+  look(tab)
+  colors_beside(tab, 3.0 - radius - 0.2, 2.5, 12).any(it => it.is_silver())
+    and colors_below(tab, 3, 2.5 + radius - 0.2, 12).any(it => it.is_silver())
+}
+
+test "breathing in shows a ripple 2 m from the spot, which closes and is gone" {
+  set_time_limit(1200s)
+  tab = open_pool()
+  open_every_trial(tab)
+  choose(tab, 4)
+  expect not has_ripple(tab, 2)
+  tab.click("Breathe in")
+  expect has_ripple(tab, 2)
+  wait(270ms)
+  expect has_ripple(tab, 1)
+  wait(200ms)
+  expect not has_ripple(tab, 1) and not has_ripple(tab, 2)
+}
+
 fn has_dye(tab: BrowserTab) -> Bool {
   look(tab)
   colors_below(tab, 4, 7.3, 18).any(it => it.r > 90 and it.b > it.g + 30)

@@ -240,3 +240,31 @@ test "in the open pool, breathing in takes no air, and doesn't interrupt the dol
   visit.breathe_in()
   expect visit.world().game.pool == before and visit.world().pod.is_playing()
 }
+
+fn ripple_radii(visit: Visit) -> List<F32> {
+  visit.world().splashes.ripples.all.map(ripple => ripple.radius())
+}
+
+test "each press has a ripple that closes on the spot from 2 m, even with nothing in reach" {
+  var visit = in_trial(:fourth)
+  visit.breathe_in()
+  run(edit visit, 1)
+  expect visit.world().splashes.ripples.all is [ripple] and ripple.at == vec2(3, 2.5)
+  expect ripple_radii(visit)[0].is_near(2, 0.01)
+
+  run(edit visit, 27)
+  visit.breathe_in()
+  run(edit visit, 1)
+  expect ripple_radii(visit) is [first, second] and first < 0.2 and second.is_near(2, 0.01)
+  run(edit visit, 30)
+  expect ripple_radii(visit).is_empty()
+}
+
+test "a press in the open pool or behind a dialog has no ripple, then or later" {
+  var visit = if each(false, true) { in_trial(:first) } else { Visit(1.6, 1) }
+  visit.open(each(Dialog.all))
+  visit.breathe_in()
+  visit.close_dialog()
+  run(edit visit, 1)
+  expect ripple_radii(visit).is_empty()
+}

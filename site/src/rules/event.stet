@@ -6,6 +6,7 @@ import ./ring { Flick }
 
 pub type Event =
   | flicked(Flick)
+  | breathed_in(spot: Vec2)
   | passed(at: Vec2)
   | scored(at: Vec2, points: Int)
   | filled(Hoop)

@@ -126,6 +126,7 @@ pub fn Game.breathe_in(edit self) {
 
   spot = @trial?.spot() else return
   @pool.take_back(spot, breath_reach)
+  @events.push(:breathed_in(spot))
 }
 
 // Moves on by one step, and returns all that has happened since the last.

@@ -7,12 +7,19 @@ import ../rules/bubble { radius_of }
 import ../rules/event { Event }
 import ../rules/hoop { Hoop }
 import ./bubbles { color_of, gold, silver }
+import ./ripples { Ripples }
 import ./sparks { Burst, Sparks }
 import ./waves { Waves }
 
-pub type Splashes { pub readonly waves: Waves, pub readonly sparks: Sparks }
+pub type Splashes {
+  pub readonly waves: Waves,
+  pub readonly sparks: Sparks,
+  pub readonly ripples: Ripples,
+}
 
-pub fn Splashes.new() -> Splashes { Splashes { waves: Waves(), sparks: Sparks() } }
+pub fn Splashes.new() -> Splashes {
+  Splashes { waves: Waves(), sparks: Sparks(), ripples: Ripples() }
+}
 
 pub fn Splashes.answer(edit self, event: Event) {
   match event {
@@ -23,6 +30,7 @@ pub fn Splashes.answer(edit self, event: Event) {
       spread: 2,
       velocity: flick.heading * 3,
     })
+    :breathed_in(spot) => @ripples.add(spot)
     :passed(at) => @sparks.add(Burst { at, count: 12, color: silver, spread: 2.5 })
     :scored(at, points) => @sparks.add(Burst { at, count: points * 2, color: gold, spread: 4 })
     :filled(hoop) => @crown(hoop)
@@ -37,6 +45,7 @@ pub fn Splashes.step(edit self, dolphins: [Dolphin]) {
 
   @waves.step()
   @sparks.step()
+  @ripples.step()
 }
 
 // Air that has scored comes up in a fountain.
