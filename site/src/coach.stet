@@ -1,5 +1,6 @@
 // What to tell the viewer to do next.
 import ./rules/game { Game }
+import ./rules/ring_motion { is_about_to_leak }
 
 // The advice to pass comes while a ring can still hold a fair cargo.
 const tiring_pull = 1900
@@ -37,6 +38,12 @@ fn advice_in_trial(game: Game) -> Advice {
 }
 
 fn advice_on_cargo(game: Game) -> Advice? {
-  carrier = try game.pool.rings.max_by(ring => ring.silver())
-  if carrier.silver() == 0 { none } else if carrier.pull() > tiring_pull { :follow } else { :pass }
+  rings = game.pool.rings
+  carrier = try rings.max_by(ring => ring.silver())
+  if carrier.silver() == 0 { return none }
+
+  // Several rings may tie for the most silver.
+  is_circled =
+    rings.any(ring => ring.silver() == carrier.silver() and is_about_to_leak(ring, rings))
+  if carrier.pull() > tiring_pull and not is_circled { :follow } else { :pass }
 }

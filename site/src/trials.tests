@@ -528,3 +528,16 @@ test "a cargo is circled in red before it leaks, in the open pool and in a trial
   wait(1200ms)
   expect is_warning(tab, x) and numbers(tab, ".ledger").reversed()[1] >= held >= 40
 }
+
+test "the page advises the pass as soon as a strong ring's cargo is circled" {
+  set_time_limit(1200s)
+  tab = open_pool()
+  choose(tab, 1)
+  for _ in 0..13 { tab.press("b") }
+
+  // One whirl starts on the spot and takes nearly all. A ring tires only after a second and a half.
+  flick_down(tab, 0.75, 2.2)
+  expect becomes_true(1s, () => advice(tab).starts_with("It's tiring!"))
+  look(tab)
+  expect colors_below(tab, 0, 1.5, 75).any(it => it.is_red())
+}

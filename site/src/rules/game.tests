@@ -2,6 +2,7 @@ import shading { direction }
 import ./air { Air }
 import ./bubble { Bubble }
 import ./pool { WhirlId }
+import ./ring { Side }
 import ./whirl { Pull }
 
 const down = vec2(0, 1)
@@ -93,6 +94,13 @@ test "a hoop is full at exactly its goal, and stays a while before the next begi
   expect (game.round, game.progress()) == (1, 0)
   score(edit game, 9)
   expect game.progress() == 0.2 and game.pool.tally.score == 39
+}
+
+// Flicks a ring straight down, with this much silver in one of its whirls.
+pub fn add_loaded_ring(edit game: Game, at: Vec2, pull: Pull, units: Size, side: Side = 0) {
+  game.flick(Flick { at, heading: down, pull })
+  game.pool.blow(units, at)
+  game.pool.feed(WhirlId { ring: game.pool.rings.size - 1, side }, game.pool.bubbles.size - 1)
 }
 
 // ## Trials

@@ -93,14 +93,22 @@ pub fn about_to_leak(rings: [Ring]) -> List<Whirl> {
   var found = List<Whirl>()
   for ring in rings {
     for side, whirl in ring.whirls {
-      if not whirl.cargo.is_empty()
-          and pull_ahead(ring, side, eddies) <= rise(whirl.cargo.units()) {
-        found.push(whirl)
-      }
+      if warns(ring, side, eddies) { found.push(whirl) }
     }
   }
 
   found
+}
+
+// Whether either whirl of this ring is among those, when it's one of these `rings`.
+pub fn is_about_to_leak(ring: Ring, rings: [Ring]) -> Bool {
+  eddies = flow.eddies_of(rings)
+  warns(ring, 0, eddies) or warns(ring, 1, eddies)
+}
+
+fn warns(ring: Ring, side: Side, eddies: [Eddy]) -> Bool {
+  cargo = ring.whirls[side].cargo
+  not cargo.is_empty() and pull_ahead(ring, side, eddies) <= rise(cargo.units())
 }
 
 // This follows the whirl's depth too, since it may be about to break on the surface.
