@@ -65,7 +65,7 @@ view Page() {
     } else {
       <div class="sky">
         <hud.Scoreboard/>
-        <hud.Advice/>
+        if session.visit.outcome is none { <hud.Advice/> }
         <controls.Toolbar/>
       </div>
       <controls.BreatheIn/>

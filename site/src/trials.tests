@@ -114,9 +114,10 @@ test "a breath that's blown and left to surface ends the trial with nothing" {
   expect scoreboard(tab)[2..] == ["0 breath", "3 flicks left"]
   expect becomes_true(10s, () => tab.is_visible("Trial 1 is over"))
   expect result(tab) == ["0 scored in 0 flicks", "No best yet"] and stars(tab) == "0 of 3 stars"
-  expect offers(tab) == ["Try again", "Open pool"]
+  expect offers(tab) == ["Try again", "Open pool"] and tab.count(css(".advice")) == 0
 
   tab.click("Open pool")
+  expect tab.is_visible(css(".advice"))
   tab.click("Trials")
   expect open_trials(tab) == ["Trial 1"]
 }
@@ -361,7 +362,7 @@ test "a whole breath can be taken back by the key I, and the trial goes on" {
   expect result(tab).is_empty()
 }
 
-test "the key I does nothing behind the help or a result" {
+test "the key I does nothing behind the help or a result, and a result has no advice behind it" {
   set_time_limit(300s)
   tab = open_pool()
   choose(tab, 1)
@@ -377,9 +378,12 @@ test "the key I does nothing behind the help or a result" {
   tab.click("Dive in")
   expect count_of_air(tab) == before
 
+  expect tab.is_visible(css(".advice"))
   tab.click("Finish")
   tab.press("i")
-  expect count_of_air(tab) == before
+  expect count_of_air(tab) == before and tab.count(css(".advice")) == 0
+  tab.click("Try again")
+  expect advice(tab).starts_with("Hold to blow bubbles at the marked")
 }
 
 test "the open pool has no Breathe in, and the key I takes no air from it" {
