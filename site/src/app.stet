@@ -28,6 +28,7 @@ claim before World.start_over(ending) {
 // Nothing goes around the claims on when air may come in, travel, be passed, score or leave.
 claim never uses Pool.blow except [Game.blow, Game.leak_from_jars]
 claim never uses Pool.take_back except [Game.breathe_in]
+claim never uses Game.breathe_in except [Visit.breathe_in]
 claim never uses Pool.release except [gathering.step]
 claim never uses Pool.move_bubble except [Game.step]
 claim never uses Pool.move_whirl except [Game.step]

@@ -1,5 +1,6 @@
 // What to tell the viewer to do next.
 import ./rules/game { Game }
+import ./rules/ring { Ring }
 import ./rules/ring_motion { is_about_to_leak }
 
 // The advice to pass comes while a ring can still hold a fair cargo.
@@ -21,10 +22,23 @@ pub fn advice(game: Game, are_dolphins_playing: Bool) -> Advice {
   claim if game.trial is not none and result.takes_breath { game.pool.tally.blown < 100 }
   claim if game.trial is some(rules) and result.takes_flick { game.pool.flicks < rules.flicks }
 
+  // A circle on the best cargo calls for a pass, unless the open pool has other news.
+  claim if game.can_flick() and is_best_cargo_circled(game.pool.rings) {
+    result == :pass or (game.trial is none and (game.is_hoop_full() or are_dolphins_playing))
+  }
+
   if game.trial is not none { return advice_in_trial(game) }
   if game.is_hoop_full() { return :cheer }
   if are_dolphins_playing { return :join_in }
   advice_on_cargo(game) else :load
+}
+
+spec fn is_best_cargo_circled(rings: [Ring]) -> Bool {
+  any ring in rings {
+    ring.silver() > 0
+      and is_about_to_leak(ring, rings)
+      and every other in rings { other.silver() <= ring.silver() }
+  }
 }
 
 // A trial's hoop stays full, and more air still counts, so a cheer doesn't take the place of

@@ -2,6 +2,7 @@
 // own, and only the one that's shown gets input and steps.
 import shading { Vec2 }
 import ./rules/event { Event }
+import ./rules/game { Game }
 import ./rules/outcome { Outcome, outcome_of }
 import ./rules/trial { Trial }
 import ./tail { Order }
@@ -89,8 +90,10 @@ pub fn Visit.breathe_in(edit self) {
   claim @world().game.pool.tally.surfaced == was.tally.surfaced
   claim @world().game.pool.flicks == was.flicks and identical(@world().game.pool.rings, was.rings)
   claim if old @attempt is none { identical(self, old self) }
+  claim if old (@attempt is not none and not @stands_still()) { Game.breathe_in.calls.size == 1 }
 
-  @play((edit world) => world.breathe_in())
+  if @stands_still() { return }
+  if edit @attempt is some(world) { world.breathe_in() }
 }
 
 pub fn Visit.resize(edit self, aspect: F32) {

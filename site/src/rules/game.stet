@@ -8,7 +8,7 @@ import ./current { Current, still }
 import ./event { Event }
 import ./hoop { Hoop }
 import ./motion
-import ./pool { Pool, Tally }
+import ./pool { Pool, Tally, silver_within, without_silver_within }
 import ./ring { Flick }
 import ./spin { spins, spins_a_step_later }
 import ./trial { Trial, breath_reach, full_breath }
@@ -119,6 +119,16 @@ pub fn Game.blow(edit self, near: Vec2) {
 // Draws the loose silver around a trial's air spot back into the breath.
 pub fn Game.breathe_in(edit self) {
   claim if old @trial is none { identical(self, old self) }
+
+  // The breath gains just the silver that was loose within 2 m, and all other air stays put.
+  spec was = old @pool
+  claim if old @trial is some(rules) {
+    @pool.tally.blown == was.tally.blown - silver_within(was.bubbles, vec2(rules.spot_x, 2.5), 2)
+  }
+
+  claim if old @trial is some(rules) {
+    identical(@pool.bubbles, without_silver_within(was.bubbles, vec2(rules.spot_x, 2.5), 2))
+  }
 
   // It costs no point and no flick, brings back no air that has surfaced, and touches no ring.
   claim @pool.tally == Tally { ..old @pool.tally, blown: @pool.tally.blown }

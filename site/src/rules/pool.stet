@@ -107,12 +107,32 @@ pub fn Pool.blow(edit self, units: Size, at: Vec2) {
 // since it would be blown again as silver, and could score twice.
 pub fn Pool.take_back(edit self, spot: Vec2, reach: F32) {
   claim @tally == Tally { ..old @tally, blown: @tally.blown }
+  claim @tally.blown == old @tally.blown - silver_within(old @bubbles, spot, reach)
+  claim identical(@bubbles, without_silver_within(old @bubbles, spot, reach))
 
   for edit loose in @bubbles {
     if (loose.at - spot).length() <= reach { @tally.blown -= replace(edit loose.air.silver, 0) }
   }
 
+  prove identical(@bubbles, (old @bubbles).map(loose => drained(loose, spot, reach)))
   @bubbles.retain(loose => not loose.air.is_empty())
+}
+
+pub spec fn silver_within(bubbles: [Bubble], spot: Vec2, reach: F32) -> Int {
+  bubbles.sum(loose => if (loose.at - spot).length() <= reach { loose.air.silver } else { 0 })
+}
+
+// Each bubble keeps its place, and one that's left with no air is gone.
+pub spec fn without_silver_within(bubbles: [Bubble], spot: Vec2, reach: F32) -> [Bubble] {
+  bubbles.map(loose => drained(loose, spot, reach)).filter(loose => not loose.air.is_empty())
+}
+
+spec fn drained(loose: Bubble, spot: Vec2, reach: F32) -> Bubble {
+  if (loose.at - spot).length() <= reach {
+    Bubble { ..loose, air: Air { gold: loose.air.gold } }
+  } else {
+    loose
+  }
 }
 
 // Returns the points that the move earns.
