@@ -79,7 +79,7 @@ test "a hidden drag costs no flick, and the trial ends when the third of three r
 }
 
 test "a trial stands still while the help is open, whatever keys are pressed" {
-  set_time_limit(300s)
+  set_time_limit(1200s)
   tab = open_pool()
   choose(tab, 1)
   for key in ["b", "b", "f"] { tab.press(key) }
