@@ -5,6 +5,11 @@
 html, body { margin: 0; height: 100%; overflow: hidden; background: #04294a; }
 canvas { position: fixed; inset: 0; width: 100%; height: 100%; touch-action: none; cursor: crosshair; }
 canvas, .sky, .breathe, .ledger { -webkit-user-select: none; user-select: none; }
+
+/* A touch can't zoom in. If the browser zooms in anyway, a pinch anywhere undoes it. */
+:where(main:not(.zoomed-in)) *, main:not(.zoomed-in) ::backdrop { touch-action: pan-x pan-y; }
+.zoomed-in canvas { touch-action: pinch-zoom; }
+
 .no-gpu { position: fixed; inset: 45% 1rem auto; text-align: center; color: white; }
 
 .glass { color: white; background: rgb(4 28 58 / 0.62); border-radius: 14px; }

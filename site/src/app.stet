@@ -48,7 +48,7 @@ claim never uses outcome.outcome_of except [Visit.finish]
 claim never uses results.record except [session.record_any_result]
 
 view Page() {
-  <main class="dark" on.keydown={controls.press_key(event)}>
+  <main class="dark" class.zoomed-in={session.is_zoomed_in} on.keydown={controls.press_key(event)}>
     <canvas
       id="pool"
       tabindex="-1"

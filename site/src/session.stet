@@ -8,12 +8,13 @@ import ./results
 import ./rules/basin { step_seconds }
 import ./rules/trial { Trial }
 import ./sound
-import ./tail { Order }
+import ./tail { Doubts, Order }
 import ./visit { Dialog, Visit }
 
 // A visit keeps nothing on the GPU, so a game outlasts the loss of one.
 pub var visit = first_visit()
 pub var has_gpu: Bool? = none
+pub var is_zoomed_in = false
 
 var screen: HTMLCanvasElement? = none
 
@@ -31,7 +32,13 @@ pub fn show_on(canvas: HTMLCanvasElement) { @screen = canvas }
 pub fn press(event: PointerEvent) {
   if event.button != 0 { return }
   @pointer_id = event.id
-  @visit.press(in_window(event))
+  may_be_pinch = event.touch and @is_zoomed_in
+  if may_be_pinch and is_second_finger(event) { return @visit.end_press() }
+  @visit.press(in_window(event), doubts: Doubts { may_be_pinch })
+}
+
+fn is_second_finger(event: PointerEvent) -> Bool {
+  browser.event_of(event.handle)?.as<browser.PointerEvent>()?.is_primary == false
 }
 
 pub fn drag(event: PointerEvent) {
@@ -51,6 +58,16 @@ task cancel_press_when_hidden {
   loop {
     await Window.wait_for(["visibilitychange"])
     @visit.end_press()
+  }
+}
+
+// A page may be zoomed in as it loads. Its scale needn't be 1 when all of it shows, so this goes by
+// its width, which is rounded to a pixel.
+task watch_zoom {
+  shown = window.visual_viewport else return
+  loop {
+    @is_zoomed_in = shown.width < F64(document.document_element.client_width - 1)
+    _ = await shown.next_resize()
   }
 }
 

@@ -15,7 +15,11 @@ const weakest_pull = strongest_pull / 2
 const steps_to_hold = 14
 const bubbles_in_a_tap = 8
 
-pub data Grip { anchor: Vec2, pointer: Vec2, steps: Size = 0 }
+// Why a press may not be meant for the pool. Air can't be unblown, so one that may turn out to be a
+// pinch waits until it's let go, and then counts as a tap however long it was held.
+pub data Doubts { may_be_pinch: Bool = false }
+
+pub data Grip { anchor: Vec2, pointer: Vec2, steps: Size = 0, doubts: Doubts = Doubts {} }
 
 // The latest flick, and how many seconds ago it was.
 pub data Stroke { flick: Flick, age: F32 = 0 }
@@ -45,9 +49,13 @@ pub fn Grip.flick(self) -> Flick? {
   }
 }
 
+fn Grip.is_hold(self) -> Bool { @steps >= steps_to_hold and not @doubts.may_be_pinch }
+
 fn in_open_water(at: Vec2) -> Vec2 { vec2(at.x, at.y.clamp(0.8, floor_depth - 0.8)) }
 
-pub fn Tail.press(edit self, at: Vec2) { (@grip, @aim) = (Grip { anchor: at, pointer: at }, none) }
+pub fn Tail.press(edit self, at: Vec2, doubts: Doubts = Doubts {}) {
+  (@grip, @aim) = (Grip { anchor: at, pointer: at, doubts }, none)
+}
 
 pub fn Tail.drag(edit self, to: Vec2) {
   if edit @grip is some(grip) { grip.pointer = to }
@@ -59,7 +67,7 @@ pub fn Tail.release(edit self, edit game: Game) {
   grip = @grip.take() else return
   if grip.flick() is some(flick) {
     @flick(edit game, flick)
-  } else if grip.steps < steps_to_hold {
+  } else if not grip.is_hold() {
     puff(edit game, grip.anchor)
   }
 }
@@ -100,12 +108,11 @@ fn puff(edit game: Game, at: Vec2) {
 
 pub fn Tail.step(edit self, edit game: Game) {
   claim game.pool.tally.follows(old game.pool.tally)
+  claim if old @grip is some(held) and held.doubts.may_be_pinch { identical(game, old game) }
 
   if edit @stroke is some(stroke) { stroke.age += step_seconds }
   if edit @grip is some(grip) {
     grip.steps += 1
-    if grip.steps >= steps_to_hold and grip.steps % 2 == 0 and grip.flick() is none {
-      game.blow(grip.anchor)
-    }
+    if grip.is_hold() and grip.steps % 2 == 0 and grip.flick() is none { game.blow(grip.anchor) }
   }
 }

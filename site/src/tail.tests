@@ -82,3 +82,14 @@ test "with no flick left, a drag makes no ring, no stroke and no puff" {
   tail.release(edit game)
   expect game.pool.rings.size == 3 and tail.stroke is none and game.breath() == 100
 }
+
+test "a press that may be a pinch blows nothing while it's down, and one puff if it's let go" (
+  steps: u8,
+) {
+  var tail = Tail(), game = Game(9, 1)
+  tail.press(vec2(1, 2), doubts: Doubts { may_be_pinch: true })
+  for _ in 0..steps { tail.step(edit game) }
+  expect game.pool.bubbles.is_empty()
+  tail.release(edit game)
+  expect game.pool.bubbles.size == 8
+}

@@ -5,7 +5,7 @@ import ./rules/event { Event }
 import ./rules/game { Game }
 import ./rules/outcome { Outcome, outcome_of }
 import ./rules/trial { Trial }
-import ./tail { Order }
+import ./tail { Doubts, Order }
 import ./world { World }
 
 // The dialogs that the viewer can open. A trial's result has one too, while there's an `outcome`.
@@ -68,7 +68,9 @@ fn Visit.play(edit self, input: fn(edit World)) {
   if edit @attempt is some(world) { input(edit world) } else { input(edit @open_pool) }
 }
 
-pub fn Visit.press(edit self, uv: Vec2) { @play((edit world) => world.press(uv)) }
+pub fn Visit.press(edit self, uv: Vec2, doubts: Doubts = Doubts {}) {
+  @play((edit world) => world.press(uv, doubts: doubts))
+}
 
 pub fn Visit.drag(edit self, uv: Vec2) { @play((edit world) => world.drag(uv)) }
 

@@ -7,7 +7,7 @@ import ./rules/game { Game }
 import ./rules/trial { Trial }
 import ./scene/framing
 import ./scene/splashes { Splashes }
-import ./tail { Order, Tail }
+import ./tail { Doubts, Order, Tail }
 
 pub type World {
   pub readonly camera: Camera2d,
@@ -39,8 +39,8 @@ pub fn World.resize(edit self, aspect: F32) {
 }
 
 // `uv` runs from (0, 0) to (1, 1) across the window.
-pub fn World.press(edit self, uv: Vec2) {
-  @tail.press(framing.to_pool(@camera, uv))
+pub fn World.press(edit self, uv: Vec2, doubts: Doubts = Doubts {}) {
+  @tail.press(framing.to_pool(@camera, uv), doubts: doubts)
   @pod.make_way()
 }
 
