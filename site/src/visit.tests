@@ -1,4 +1,5 @@
 import shading { vec2 }
+import ./coach
 import ./rules/outcome { played }
 import ./scene/framing
 
@@ -267,4 +268,70 @@ test "a press in the open pool or behind a dialog has no ripple, then or later" 
   visit.close_dialog()
   run(edit visit, 1)
   expect ripple_radii(visit).is_empty()
+}
+
+// ## Passing
+
+// The total score of 100 runs of trial 1, in which both passes miss to the right by this much.
+fn total_missing_by(miss: F32) -> Int {
+  var total = 0
+  for seed in 0..100 {
+    var visit = Visit(1.6, 1)
+    visit.begin(:first, seed)
+    for _ in 0..13 { visit.obey(:blow) }
+    flick_down(edit visit, 0, 2)
+    for newest in 0..2 {
+      run(edit visit, 85)
+      from = visit.world().game.pool.rings[newest].center()
+      flick_down(edit visit, from.x + miss, from.y)
+    }
+
+    while visit.outcome is none { run(edit visit, 1) }
+    total += visit.world().game.pool.tally.score
+  }
+
+  total
+}
+
+test "passes that miss to the left do as well as those that miss to the right" {
+  set_time_limit(300s)
+  (miss, least_average) = each((F32(0.4), 95), (F32(0.2), 97))
+  (left, right) = (total_missing_by(-miss), total_missing_by(miss))
+  expect min(left, right) >= least_average * 100 and (left - right).abs() <= 3 * 100
+}
+
+fn flick_at_hoop(edit visit: Visit, from: Vec2) {
+  to = from + (visit.world().game.hoop.at - from).normalize_or_zero() * 2
+  visit.press(place(visit, from.x, from.y))
+  visit.drag(place(visit, to.x, to.y))
+  visit.release()
+}
+
+// Passes from on top of the loaded ring, a third of a second after each time that it's advised.
+fn score_by_advice(trial: Trial, seed: Int) -> Int {
+  var visit = Visit(1.6, 1)
+  visit.begin(trial, seed)
+  visit.press(vec2(0.5, 0.5))
+  while visit.world().game.breath() != 0 { run(edit visit, 1) }
+  visit.release()
+  flick_at_hoop(edit visit, trial.spot() - vec2(0, 0.5))
+  while visit.outcome is none {
+    run(edit visit, 1)
+    if coach.advice(visit.world().game, false) is not :pass { continue }
+    run(edit visit, 20)
+    from = visit.world().game.pool.rings.max_by(ring => ring.silver())?.center() else continue
+    flick_at_hoop(edit visit, from)
+
+    // The advice to pass stays up until the cargo has crossed over.
+    run(edit visit, 30)
+  }
+
+  visit.world().game.pool.tally.score
+}
+
+test "following the advice reaches each trial's goal in at least 15 runs of 20" {
+  set_time_limit(300s)
+  trial = each(Trial.all)
+  expect List.filled_by(20, seed => score_by_advice(trial, seed)).count(it => it >= trial.goal)
+    >= 15
 }

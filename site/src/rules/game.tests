@@ -251,3 +251,18 @@ test "the open pool has no breath to draw air into" {
   game.breathe_in()
   expect game.pool == before
 }
+
+// ## Passing to either side
+
+test "both cargoes come loose for a ring that's flicked 40 cm to either side of theirs" {
+  var game = Game(9, 1)
+  game.flick(Flick { at: vec2(0, 4), heading: down, pull: 2000 })
+  for side in 0..=1 {
+    game.pool.blow(20, vec2(0, 4))
+    game.pool.feed(WhirlId { ring: 0, side }, 0)
+  }
+
+  game.flick(Flick { at: vec2(each(F32(0.4), -0.4), 4), heading: down })
+  expect game.step().count(happened => happened is :passed(_)) == 2
+  expect game.pool.held_units() == 0 and game.pool.loose_units() >= 40
+}
