@@ -69,3 +69,55 @@ test "a whirl catches only the bubbles that touch its core" {
   step(edit pool, deep_hoop, edit events)
   expect (pool.held_units(), pool.loose_units()) == (17, 2)
 }
+
+// ## Neither side is favored
+
+// There are few pulls and few places, so that whirls often tie, and are often in each other's
+// reach.
+type Strength = Int where 1 <= it <= 4
+type Spot = Int where -12 <= it <= 12
+data Core { x: Spot, y: Spot, strength: Strength, units: u8 }
+
+fn Core.at(self, way: F32) -> Vec2 { vec2(F32(@x) * way / 12, 4 + F32(@y) / 24) }
+
+// `way` is 1, or -1 for the mirror image, in which each whirl turns the other way.
+fn pool_of(rings: [[Core; 2]], way: F32) -> Pool {
+  var pool = Pool()
+  for index, cores in rings {
+    pool.flick(Flick { at: vec2(0, 4), heading: vec2(0, 1) })
+    for side in 0..=1 {
+      (id, core) = (WhirlId { ring: index, side }, cores[if way > 0 { side } else { 1 - side }])
+      _ = pool.move_whirl(id, core.at(way), deep_hoop)
+      pool.fade(id, 3200 - 600 * core.strength)
+      pool.blow(min(core.units / 4, pool.whirl(id).room()), core.at(way))
+      if not pool.bubbles.is_empty() { pool.feed(id, 0) }
+    }
+  }
+
+  pool
+}
+
+// Whether two whirls pull equally hard, from equally far away.
+fn is_dead_tie(rings: [[Core; 2]], at: Vec2) -> Bool {
+  ranks = rings.flat_map(cores => cores.map(core => (core.strength, (core.at(1) - at).length())))
+  ranks.any(rank => ranks.count(other => other == rank) > 1)
+}
+
+fn passes(rings: [[Core; 2]], way: F32) -> List<(F32, F32)> {
+  var pool = pool_of(rings, way), events = List<Event>()
+  step(edit pool, deep_hoop, edit events)
+  events.filter_map(it => if it is :passed(at) { (at.x * way, at.y) } else { none })
+}
+
+test "mirrored rings pass the mirrored cargoes" (rings: [[Core; 2]; 3]) {
+  if rings.any(cores => cores.any(core => is_dead_tie(rings, core.at(1)))) { return }
+  (seen, mirrored) = (passes(rings, 1), passes(rings, -1))
+  expect seen.size == mirrored.size and seen.all(at => mirrored.has(at))
+}
+
+test "mirrored rings draw a bubble the mirrored way" (rings: [[Core; 2]; 3], x: Spot, y: Spot) {
+  at = vec2(F32(x) / 11, 4 + F32(y) / 23)
+  if is_dead_tie(rings, at) { return }
+  mirrored = draw_at(pool_of(rings, -1), vec2(-at.x, at.y))
+  expect draw_at(pool_of(rings, 1), at) == mirrored.map(draw => vec2(-draw.x, draw.y))
+}
