@@ -79,11 +79,11 @@ test "bubbles that were blown gather in a ring's cores, and go down with it" {
   }
 
   // Each cargo is a solid disc, and the two halves of the ring's tube have water between them.
-  for x in [2.95, 4.55] {
+  for x in [3.05, 4.55] {
     expect colors_beside(tab, x, 4.3, 12).all(it => it.is_silver() and it.g > it.r)
   }
 
-  for y in [4.01, 4.61] {
+  for y in [3.95, 4.55] {
     expect color(tab, 4, y).is_silver() and color(tab, 4, y).g > 170
   }
 
@@ -325,14 +325,14 @@ fn is_blowing(tab: BrowserTab) -> Bool {
 test "Start over asks before it wipes a score, and Space, Enter and Escape all keep playing" {
   set_time_limit(300s)
   tab = open_pool()
-  expect becomes_true(10s, () => points(tab) >= 33)
+  expect becomes_true(10s, () => points(tab) >= 32)
   for key in ["space", "enter", "escape"] {
     tab.click(start_over_button())
-    expect points(tab) >= 33
+    expect points(tab) >= 32
     expect tab.texts(css("dialog button")) == ["Keep playing", "Start over"]
     expect is_asking(tab) and tab.is_focused("Keep playing")
     tab.press(key)
-    expect not is_asking(tab) and points(tab) >= 33
+    expect not is_asking(tab) and points(tab) >= 32
   }
 
   tab.click(start_over_button())

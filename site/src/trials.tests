@@ -149,7 +149,7 @@ fn shown(tab: BrowserTab) -> List<Text> { tab.texts(css(".scoreboard p, .ledger,
 test "the open pool waits while a trial is played, started over and finished" {
   set_time_limit(600s)
   tab = open_pool()
-  expect becomes_true(10s, () => points(tab) >= 33)
+  expect becomes_true(10s, () => points(tab) >= 32)
   flick_down(tab, 4, 2.4, hold: 1s)
   wait(1s)
   left = shown(tab)
@@ -192,14 +192,16 @@ test "all five trials can be won in turn by pointer alone, in a wide window and 
     expect becomes_true(4s, () => scoreboard(tab)[2] == "0 breath")
     tab.pointer_up()
 
-    // The page doesn't say where its rings are, so a rehearsal does.
+    // The page doesn't say where its rings are, so a rehearsal does. That's only roughly right, so
+    // this allows for trial 3's current, which would otherwise carry a whirl to the very rim.
+    target = trial.hoop().at - vec2(if trial == :third { 0.5 } else { 0 }, 0)
     var rehearsal = World(1.6, 1, trial: trial)
-    for start in play_by_pointer(edit rehearsal, trial) {
+    for start in play_by_pointer(edit rehearsal, trial, target) {
       // The whole breath may have scored with a flick to spare.
       if points(tab) == 100 { break }
       point_in(tab, width, height, start)
       tab.pointer_down()
-      point_in(tab, width, height, trial.hoop().at)
+      point_in(tab, width, height, target)
       tab.pointer_up()
       wait(1333ms)
     }

@@ -153,26 +153,25 @@ test "starting a trial over gives back its breath and its flicks" {
   expect (world.game.trial, world.game.breath(), world.game.flicks_left()) == (:second, 100, 4)
 }
 
-// Drags from this place toward the hoop, far enough for the strongest ring.
-fn flick_at_hoop(edit world: World, from: Vec2) {
+fn flick_at(edit world: World, from: Vec2, target: Vec2) {
   world.press(framing.to_window(world.camera, from))
-  world.drag(framing.to_window(world.camera, world.game.hoop.at))
+  world.drag(framing.to_window(world.camera, target))
   world.release()
 }
 
-// Blows the whole breath, and flicks from above the spot and then from the newest ring every 80
-// steps. Returns where each flick began.
-pub fn play_by_pointer(edit world: World, rules: Trial) -> List<Vec2> {
+// Blows the whole breath, and drags to the target from above the spot and then from the newest ring
+// every 80 steps. Returns where each flick began.
+pub fn play_by_pointer(edit world: World, rules: Trial, target: Vec2) -> List<Vec2> {
   world.press(vec2(0.5, 0.5))
   while world.game.breath() != 0 { _ = world.step() }
   world.release()
 
   var starts: List<Vec2> = [rules.spot() - vec2(0, 0.5)]
-  flick_at_hoop(edit world, starts[0])
+  flick_at(edit world, starts[0], target)
   for k in 1..rules.flicks {
     for _ in 0..80 { _ = world.step() }
     starts.push(world.game.pool.rings.last()?.center() else panic("the ring has gone"))
-    flick_at_hoop(edit world, starts[k])
+    flick_at(edit world, starts[k], target)
   }
 
   starts
@@ -184,7 +183,7 @@ test "each trial can be won by pointer, in a wide window and on a phone" {
   expect rules.spot_x.abs() + 0.5 < world.game.half_width
   expect rules.hoop_x.abs() + rules.width / 2 + 0.2 < world.game.half_width
 
-  _ = play_by_pointer(edit world, rules)
+  _ = play_by_pointer(edit world, rules, rules.hoop().at)
   run(edit world, 10)
   expect world.game.pool.tally.score >= rules.goal
 }

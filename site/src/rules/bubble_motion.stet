@@ -29,8 +29,8 @@ pub fn step(edit pool: Pool, hoop: Hoop, edit events: List<Event>, current: Curr
       pool.surface(index)
       events.push(:surfaced(bubble.at, bubble.air))
     } else if bubble.air.units() > largest_stable and bubble.age > seconds_to_break {
-      apart = vec2(1, 0.3) * bubble.radius()
-      if not hoop.lies_between(bubble.at - apart, bubble.at + apart) { pool.split(index, apart) }
+      // The halves stay level, which favors neither side, and takes neither past the hoop.
+      pool.split(index, vec2(bubble.radius(), 0))
     }
   }
 

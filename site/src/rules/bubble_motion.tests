@@ -60,6 +60,7 @@ test "16 units hold together, and 17 break in two after a moment" {
   expect sizes(pool) == [16, 17]
   _ = run(edit pool, 5)
   expect sizes(pool) == [16, 9, 8]
+  expect pool.bubbles[1].at.y.is_near(pool.bubbles[2].at.y, 0.001)
 }
 
 test "bubbles merge only if they overlap well" {

@@ -9,6 +9,9 @@ import ./whirl { Whirl, meters_a_second, rise }
 // A whirl draws in bubbles from this many meters away.
 const reach: F32 = 1.25
 
+// When a bubble chooses between whirls, a meter of depth counts as this many of distance.
+const depth_weight: F32 = 4
+
 // To take another whirl's cargo, it has to be this near, and pull this much harder.
 const passing_distance: F32 = 0.8
 const passing_margin = 150
@@ -20,13 +23,15 @@ pub fn step(edit pool: Pool, hoop: Hoop, edit events: List<Event>) {
   }
 
   for index in 0..pool.rings.size {
-    for side in 0..=1 {
-      pass_on(edit pool, WhirlId { ring: index, side }, edit events)
-    }
+    // A whirl that has let go has room, and might sway its twin, so both are judged first.
+    (first, second) = (WhirlId { ring: index, side: 0 }, WhirlId { ring: index, side: 1 })
+    (first_passes, second_passes) = (is_outpulled(pool, first), is_outpulled(pool, second))
+    if first_passes { pass_on(edit pool, first, edit events) }
+    if second_passes { pass_on(edit pool, second, edit events) }
   }
 
   for index in reverse 0..pool.bubbles.size {
-    id = strongest_near(pool, pool.bubbles[index].at) else continue
+    id = catcher_at(pool, pool.bubbles[index].at) else continue
     if can_catch(pool.whirl(id), pool.bubbles[index], hoop) { pool.feed(id, index) }
   }
 }
@@ -44,20 +49,28 @@ spec fn has_taker(pool: Pool, holder: Whirl) -> Bool {
 
 // The velocity at which a bubble here is drawn toward a whirl's center.
 pub fn draw_at(pool: Pool, at: Vec2) -> Vec2? {
-  whirl = pool.whirl(try strongest_near(pool, at))
+  whirl = pool.whirl(try catcher_at(pool, at))
   nearness = 1 - (whirl.at - at).length() / reach
   (whirl.at - at).normalize_or_zero() * (meters_a_second(whirl.pull) * nearness * nearness)
 }
 
-// The strongest whirl that's in reach and has room for more air.
-fn strongest_near(pool: Pool, at: Vec2) -> WhirlId? {
+// The whirl that a loose bubble here is drawn to. Of equals it's the higher, or the nearer if
+// they're about level. So a slanted ring keeps most of its air in one whirl, to fit a narrow hoop.
+fn catcher_at(pool: Pool, at: Vec2) -> WhirlId? {
+  strongest_near(pool, at, center => (center - at).length() + center.y * depth_weight)
+}
+
+// The strongest whirl that's in reach and has room for more air. A ring's two whirls usually tie,
+// and taking the first would favor one side, so of equals it's the one with the least `cost`.
+fn strongest_near(pool: Pool, at: Vec2, cost: fn(Vec2) -> F32) -> WhirlId? {
   claim if result is some(id) { id.ring < pool.rings.size }
 
-  var strongest: WhirlId? = none, pull = 0
+  var strongest: WhirlId? = none, pull = 0, least: F32 = 0
   for index, ring in pool.rings {
     for side, whirl in ring.whirls {
-      if whirl.pull > pull and whirl.room() > 0 and (whirl.at - at).length() < reach {
-        (strongest, pull) = (WhirlId { ring: index, side }, whirl.pull)
+      could_win = whirl.pull >= pull and whirl.room() > 0 and (whirl.at - at).length() < reach
+      if could_win and (whirl.pull > pull or cost(whirl.at) < least) {
+        (strongest, pull, least) = (WhirlId { ring: index, side }, whirl.pull, cost(whirl.at))
       }
     }
   }
@@ -72,12 +85,15 @@ fn can_catch(whirl: Whirl, bubble: Bubble, hoop: Hoop) -> Bool {
 
 // A cargo isn't handed over at once. It comes loose, and has to spiral across to its new whirl.
 fn pass_on(edit pool: Pool, id: WhirlId, edit events: List<Event>) {
+  events.push(:passed(pool.whirl(id).at))
+  pool.release(id)
+}
+
+// Whether the strongest whirl in reach, and of equals the nearest, can take this one's cargo.
+fn is_outpulled(pool: Pool, id: WhirlId) -> Bool {
   holder = pool.whirl(id)
-  rival = strongest_near(pool, holder.at) else return
-  if can_take_cargo(pool.whirl(rival), holder) {
-    pool.release(id)
-    events.push(:passed(holder.at))
-  }
+  rival = strongest_near(pool, holder.at, center => (center - holder.at).length()) else return false
+  can_take_cargo(pool.whirl(rival), holder)
 }
 
 fn can_take_cargo(taker: Whirl, holder: Whirl) -> Bool {

@@ -97,9 +97,9 @@ fn pool_of(rings: [[Core; 2]], way: F32) -> Pool {
   pool
 }
 
-// Whether two whirls pull equally hard, from equally far away.
-fn is_dead_tie(rings: [[Core; 2]], at: Vec2) -> Bool {
-  ranks = rings.flat_map(cores => cores.map(core => (core.strength, (core.at(1) - at).length())))
+// Whether two whirls pull equally hard, and their places are the same by this measure.
+fn is_dead_tie(rings: [[Core; 2]], measure: fn(Vec2) -> F32) -> Bool {
+  ranks = rings.flat_map(cores => cores.map(core => (core.strength, measure(core.at(1)))))
   ranks.any(rank => ranks.count(other => other == rank) > 1)
 }
 
@@ -110,14 +110,39 @@ fn passes(rings: [[Core; 2]], way: F32) -> List<(F32, F32)> {
 }
 
 test "mirrored rings pass the mirrored cargoes" (rings: [[Core; 2]; 3]) {
-  if rings.any(cores => cores.any(core => is_dead_tie(rings, core.at(1)))) { return }
+  for holder in rings.flat_map(cores => cores) {
+    if is_dead_tie(rings, center => (center - holder.at(1)).length()) { return }
+  }
+
   (seen, mirrored) = (passes(rings, 1), passes(rings, -1))
   expect seen.size == mirrored.size and seen.all(at => mirrored.has(at))
 }
 
 test "mirrored rings draw a bubble the mirrored way" (rings: [[Core; 2]; 3], x: Spot, y: Spot) {
   at = vec2(F32(x) / 11, 4 + F32(y) / 23)
-  if is_dead_tie(rings, at) { return }
+  if is_dead_tie(rings, center => (center - at).length() + center.y * 4) { return }
   mirrored = draw_at(pool_of(rings, -1), vec2(-at.x, at.y))
   expect draw_at(pool_of(rings, 1), at) == mirrored.map(draw => vec2(-draw.x, draw.y))
+}
+
+test "a whirl that lets go doesn't take its twin's cargo in the same step, on either side" {
+  taker = [
+    Core { x: 9, y: -3, strength: 4, units: 0 },
+    Core { x: -12, y: -12, strength: 1, units: 0 },
+  ]
+  loaded = [
+    Core { x: 0, y: 0, strength: 3, units: 124 },
+    Core { x: -5, y: 8, strength: 2, units: 148 },
+  ]
+  expect passes([taker, loaded], each(1, -1)) == [(0, 4)]
+}
+
+test "of two equal whirls, a bubble goes to the higher, or to the nearer if they're about level" {
+  way = each(F32(1), -1)
+  (tilt, goes_to_nearer) = each((F32(0), true), (F32(0.05), true), (F32(0.2), false))
+  var pool = Pool()
+  pool.flick(Flick { at: vec2(0, 4), heading: vec2(-way * tilt, 1).normalize_or_zero() })
+
+  // The nearer whirl is the lower.
+  expect draw_at(pool, vec2(way * 0.3, 4)) is some(draw) and (draw.x * way > 0) == goes_to_nearer
 }

@@ -30,5 +30,5 @@ spec fn Hoop.is_in_range(self, place: Vec2) -> Bool {
 }
 
 // Whether one place is above the hoop's level and the other isn't. Only a move scores, so air waits
-// to merge, split or be caught if that would make it jump from one to the other.
+// to merge or be caught if that would make it jump from one to the other.
 pub fn Hoop.lies_between(self, a: Vec2, b: Vec2) -> Bool { (a.y < @at.y) != (b.y < @at.y) }
