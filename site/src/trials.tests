@@ -451,6 +451,28 @@ test "a drag that's let go over Breathe in flicks its ring, and takes no air bac
   expect scoreboard(tab)[2..] == [breath, "2 flicks left"]
 }
 
+const full_count = "100 = 100 breath + 0 loose + 0 in rings + 0 surfaced"
+
+fn first_trial_on_a_phone() -> BrowserTab {
+  tab = open_pool()
+  tab.resize(390, 844)
+  choose(tab, 1)
+  tab
+}
+
+test "a second finger on Breathe in takes a hold's air back, and the hold goes on" {
+  set_time_limit(600s)
+  tab = first_trial_on_a_phone()
+  tab.finger_down(css("canvas"), 195.0, 420.0)
+  wait(1s)
+  expect numbers(tab, ".ledger")[2] >= 24
+  tab.finger_down("Breathe in", 20.0, 10.0, finger: 2)
+  tab.finger_up(finger: 2)
+  expect count_of_air(tab) == [full_count]
+  wait(500ms)
+  expect numbers(tab, ".ledger")[2] >= 14
+}
+
 // ## The picture
 
 fn open_every_trial(tab: BrowserTab) {
