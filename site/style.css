@@ -48,6 +48,9 @@ canvas, .sky, .breathe, .ledger { -webkit-user-select: none; user-select: none; 
 .tools button, .breathe button { color: white; }
 .breathe { position: fixed; inset: auto 12px 40px auto; padding: 3px; }
 
+/* If a finger here began to pan, the browser would cancel the one on the pool. */
+main:not(.zoomed-in) .breathe { touch-action: none; }
+
 dialog { background: #07294a; border-color: #1c5580; --border: #1c5580; }
 dialog h2 { font: italic 20px/1.3 Georgia, serif; color: var(--gold); }
 dialog li + li { margin-top: 6px; }

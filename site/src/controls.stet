@@ -56,9 +56,28 @@ pub view Toolbar() {
 
 // This is far from the toolbar, where a hurried press might land on Finish.
 pub view BreatheIn() {
+  // A browser makes no click of a tap while another finger is down. So a finger presses the button
+  // as it lifts, and any click that follows is the same press. A key's click has no count.
+  var has_finger_pressed = false
+
+  fn lift(event: PointerEvent) {
+    @has_finger_pressed =
+      event.touch and 0 <= event.x <= event.width and 0 <= event.y <= event.height
+    if @has_finger_pressed { session.breathe_in() }
+  }
+
+  fn click(event: PointerEvent) {
+    if event.click_count == 0 or not @has_finger_pressed { session.breathe_in() }
+  }
+
   if session.visit.attempt is not none {
     <div class="breathe glass">
-      <button class="ghost" aria-keyshortcuts="I" on.click={session.breathe_in()}>
+      <button
+        class="ghost"
+        aria-keyshortcuts="I"
+        on.pointerup={lift(event)}
+        on.click={click(event)}
+      >
         "Breathe in"
       </button>
     </div>

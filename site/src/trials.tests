@@ -522,6 +522,17 @@ test "a hold goes on through a press on Breathe in that began before it" {
   expect numbers(tab, ".ledger")[2] >= 14
 }
 
+test "the mouse and the keyboard still press Breathe in after a second finger has" {
+  set_time_limit(600s)
+  tab = first_trial_on_a_phone()
+  for is_key in [false, true] {
+    for touch in [Touch.hold, :button_down, :button_up, :lift] { perform(tab, touch) }
+    expect count_of_air(tab) != [full_count]
+    if is_key { tab.press_in("Breathe in", "space") } else { tab.click("Breathe in") }
+    expect count_of_air(tab) == [full_count]
+  }
+}
+
 test "a finger that slides off Breathe in, or whose touch is canceled, takes no air back" {
   set_time_limit(600s)
   tab = first_trial_on_a_phone()
