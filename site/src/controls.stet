@@ -1,4 +1,5 @@
 // The buttons, the keys, and the help that lists them.
+import browser
 import icons { Icon }
 import shading { vec2 }
 import widgets/dialog
@@ -89,6 +90,14 @@ pub view Overlays() {
   if session.visit.dialog is :help { <Help on.close={session.close_dialog()}/> }
   if session.visit.dialog is :trials { <trials.Chooser on.close={session.close_dialog()}/> }
   if session.visit.outcome is some(played) { <trials.Ending played={played}/> }
+}
+
+// A browser scrolls a dialog to the control that gets the focus, which may be at its end.
+task open_dialogs_at_top {
+  loop {
+    await Window.wait_for_match("dialog[open]")
+    if document.query_selector("dialog[open]") is some(opened) { opened.scroll_top = 0 }
+  }
 }
 
 pub action start_over() {
