@@ -1,5 +1,5 @@
-import test_tabs { BrowserTab, becomes_true, css }
-import ./viewing { open_pool, points, start_over_button }
+import test_tabs { BrowserTab, becomes_true, css, wait }
+import ./viewing { numbers, open_pool, points, start_over_button }
 
 with test_tabs
 
@@ -62,4 +62,54 @@ test "every dialog opens at its top, by pointer or by keyboard, wherever it was 
       expect tab.count(css("dialog[open]")) == 0
     }
   }
+}
+
+// ## The second half of a double click
+
+// A place in the window, in pixels.
+data Place { x: F64, y: F64 }
+
+fn middle_of(tab: BrowserTab, target: Str) -> Place {
+  box = tab.bounding_box(target)
+  Place { x: box.x + box.width / 2, y: box.y + box.height / 2 }
+}
+
+fn tap_pool(tab: BrowserTab, at: Place, is_touch: Bool = false) {
+  if is_touch {
+    tab.finger_down(css("canvas"), at.x, at.y)
+    tab.finger_up()
+  } else {
+    tab.point_at(css("canvas"), at.x, at.y)
+    tab.pointer_down()
+    tab.pointer_up()
+  }
+}
+
+// Returns where the button was.
+fn close_with(tab: BrowserTab, button: Str, is_touch: Bool = false) -> Place {
+  at = middle_of(tab, button)
+  if is_touch { tab.tap(button) } else { tab.click(button) }
+  at
+}
+
+fn breath(tab: BrowserTab) -> Int { numbers(tab, ".ledger")[1] }
+
+test "a double click on Trial 1 and a double tap on Try again leave the whole breath" {
+  set_time_limit(600s)
+  tab = open_pool()
+  tab.resize(390, 844)
+  tab.click("Trials")
+  chosen = close_with(tab, "Trial 1")
+  wait(100ms)
+  tap_pool(tab, chosen)
+  expect breath(tab) == 100
+
+  tab.click("Finish")
+  again = close_with(tab, "Try again", is_touch: true)
+  wait(300ms)
+  tap_pool(tab, again, is_touch: true)
+  expect breath(tab) == 100
+  wait(1s)
+  tap_pool(tab, again, is_touch: true)
+  expect 84 <= breath(tab) <= 92
 }
