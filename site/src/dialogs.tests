@@ -1,4 +1,5 @@
 import test_tabs { BrowserTab, becomes_true, css, wait }
+import ./trials { open_every_trial }
 import ./viewing { numbers, open_pool, points, start_over_button }
 
 with test_tabs
@@ -112,4 +113,99 @@ test "a double click on Trial 1 and a double tap on Try again leave the whole br
   wait(1s)
   tap_pool(tab, again, is_touch: true)
   expect 84 <= breath(tab) <= 92
+}
+
+// No time passes in a tap, so neither a jar nor a dolphin can add to this.
+fn does_tap_blow(tab: BrowserTab, at: Place, is_touch: Bool = false) -> Bool {
+  before = tab.texts(css(".ledger"))
+  tap_pool(tab, at, is_touch: is_touch)
+  tab.texts(css(".ledger")) != before
+}
+
+test "a double click on any dialog's button blows no air, in either game" {
+  set_time_limit(900s)
+  is_touch = each(false, true)
+  tab = open_pool()
+  tab.resize(390, 844)
+  open_every_trial(tab)
+  expect becomes_true(10s, () => points(tab) > 0)
+  for (kind, label) in [
+    (Kind.question, "Keep playing"), (:question, "Start over"), (:help, "Dive in"),
+    (:trials, "Close"), (:trials, "Trial 2"), (:help, "Dive in"), (:result, "Try again"),
+    (:result, "Next trial"), (:result, "Open pool"),
+  ] {
+    tab.click(opener_of(kind))
+    at = close_with(tab, css("dialog button", text: label), is_touch: is_touch)
+    wait(100ms)
+    expect not does_tap_blow(tab, at, is_touch: is_touch)
+    wait(450ms)
+    expect does_tap_blow(tab, at, is_touch: is_touch)
+  }
+}
+
+fn in_first_trial() -> BrowserTab {
+  tab = open_pool()
+  for label in ["Trials", "Trial 1"] { tab.click(label) }
+  tab
+}
+
+fn try_again(tab: BrowserTab) -> Place {
+  tab.click("Finish")
+  close_with(tab, "Try again")
+}
+
+test "only taps within 30 pixels and half a second of that click blow nothing, however many" {
+  set_time_limit(600s)
+  tab = in_first_trial()
+  for (right, down, pause, blows) in [
+    (28.0, 0.0, 0ms, false), (-20.0, 20.0, 480ms, false), (0.0, -28.0, 250ms, false),
+    (32.0, 0.0, 0ms, true), (-23.0, -23.0, 0ms, true), (100.0, 0.0, 0ms, true),
+    (0.0, 0.0, 520ms, true),
+  ] {
+    at = try_again(tab)
+    wait(pause)
+    for _ in 0..2 {
+      expect does_tap_blow(tab, Place { x: at.x + right, y: at.y + down }) == blows
+    }
+  }
+}
+
+test "a hold, a drag and the keys work at once after a dialog's button" {
+  set_time_limit(600s)
+  tab = in_first_trial()
+  _ = try_again(tab)
+  wait(200ms)
+  tab.pointer_down()
+  wait(1s)
+  tab.pointer_up()
+
+  // From the 14th step of 60, a hold blows a unit or two in every other.
+  expect 52 <= breath(tab) <= 76
+
+  from = try_again(tab)
+  tab.pointer_down()
+  tab.point_at(css("canvas"), from.x, from.y + 60)
+  tab.pointer_up()
+  expect tab.texts(css(".left")) == ["100 breath", "2 flicks left"]
+
+  _ = try_again(tab)
+  tab.press("b")
+  expect 84 <= breath(tab) <= 92
+}
+
+test "a tap blows at once if a key or a click beside the dialog closed it" {
+  set_time_limit(600s)
+  tab = in_first_trial()
+  wait(1s)
+  tab.click("Finish")
+  button = middle_of(tab, "Try again")
+  tab.press("enter")
+  expect does_tap_blow(tab, button) and does_tap_blow(tab, Place { x: 2, y: 2 })
+
+  tab.click("How to play")
+  frame = tab.bounding_box(css("dialog"))
+  tab.point_at(css("dialog"), -10.0, 150.0)
+  tab.pointer_down()
+  tab.pointer_up()
+  expect does_tap_blow(tab, Place { x: frame.x - 10, y: frame.y + 150 })
 }

@@ -548,7 +548,7 @@ test "a finger that slides off Breathe in, or whose touch is canceled, takes no 
 
 // ## The picture
 
-fn open_every_trial(tab: BrowserTab) {
+pub fn open_every_trial(tab: BrowserTab) {
   for trial in Trial.all { save_elsewhere(tab, trial.goal, 3, trial: trial) }
 }
 
