@@ -48,7 +48,12 @@ claim never uses outcome.outcome_of except [Visit.finish]
 claim never uses results.record except [session.record_any_result]
 
 view Page() {
-  <main class="dark" class.zoomed-in={session.is_zoomed_in} on.keydown={controls.press_key(event)}>
+  <main
+    class="dark"
+    class.zoomed-in={session.is_zoomed_in}
+    on.keydown={controls.press_key(event)}
+    on.mount={session.note_closing_clicks(element)}
+  >
     <canvas
       id="pool"
       tabindex="-1"

@@ -11,6 +11,13 @@ import ./sound
 import ./tail { Doubts, Order }
 import ./visit { Dialog, Visit }
 
+// A press this soon after a click, and this near it, may be the second half of a double click.
+const double_click_ms = 500.0
+const double_click_pixels = 30.0
+
+// Where in the window a click was, in pixels, and when it was carried out.
+data Click { x: F64, y: F64, ms: F64 }
+
 // A visit keeps nothing on the GPU, so a game outlasts the loss of one.
 pub var visit = first_visit()
 pub var has_gpu: Bool? = none
@@ -20,6 +27,9 @@ var screen: HTMLCanvasElement? = none
 
 // There's one tail, so it follows only the pointer that was pressed last.
 var pointer_id: Int? = none
+
+// The latest click on a dialog's button. Each of those closes its dialog, and uncovers the pool.
+var closing_click: Click? = none
 
 fn first_visit() -> Visit { Visit(1.6, new_seed()) }
 
@@ -34,7 +44,23 @@ pub fn press(event: PointerEvent) {
   @pointer_id = event.id
   may_be_pinch = event.touch and @is_zoomed_in
   if may_be_pinch and is_second_finger(event) { return @visit.end_press() }
-  @visit.press(in_window(event), doubts: Doubts { may_be_pinch })
+  may_be_double_click = @closing_click is some(click) and click.may_be_doubled_by(event)
+  @visit.press(in_window(event), doubts: Doubts { may_be_pinch, may_be_double_click })
+}
+
+// This hears each click before its button does. One that a key made has no count, and no place.
+pub fn note_closing_clicks(page: HTMLElement) {
+  page.on_click(event => {
+    button = event.target?.as<Element>()?.closest("dialog button")
+    if button is not none and event.detail > 0 {
+      @closing_click = Click { x: event.client_x, y: event.client_y, ms: window.performance.now() }
+    }
+  }, capture: true)
+}
+
+fn Click.may_be_doubled_by(self, later: PointerEvent) -> Bool {
+  later.time_stamp - @ms <= double_click_ms
+    and (later.client_x - @x).hypot(later.client_y - @y) <= double_click_pixels
 }
 
 fn is_second_finger(event: PointerEvent) -> Bool {

@@ -15,9 +15,10 @@ const weakest_pull = strongest_pull / 2
 const steps_to_hold = 14
 const bubbles_in_a_tap = 8
 
-// Why a press may not be meant for the pool. Air can't be unblown, so one that may turn out to be a
-// pinch waits until it's let go, and then counts as a tap however long it was held.
-pub data Doubts { may_be_pinch: Bool = false }
+// Why a press may not be meant for the pool. One that may turn out to be a pinch blows nothing
+// until it's let go, and then counts as a tap however long it was held. One that may be the second
+// half of a double click can hold or drag, but its tap blows nothing.
+pub data Doubts { may_be_pinch: Bool = false, may_be_double_click: Bool = false }
 
 pub data Grip { anchor: Vec2, pointer: Vec2, steps: Size = 0, doubts: Doubts = Doubts {} }
 
@@ -51,6 +52,10 @@ pub fn Grip.flick(self) -> Flick? {
 
 fn Grip.is_hold(self) -> Bool { @steps >= steps_to_hold and not @doubts.may_be_pinch }
 
+fn Grip.ends_in_puff(self) -> Bool {
+  if @steps < steps_to_hold { not @doubts.may_be_double_click } else { @doubts.may_be_pinch }
+}
+
 fn in_open_water(at: Vec2) -> Vec2 { vec2(at.x, at.y.clamp(0.8, floor_depth - 0.8)) }
 
 pub fn Tail.press(edit self, at: Vec2, doubts: Doubts = Doubts {}) {
@@ -67,7 +72,7 @@ pub fn Tail.release(edit self, edit game: Game) {
   grip = @grip.take() else return
   if grip.flick() is some(flick) {
     @flick(edit game, flick)
-  } else if not grip.is_hold() {
+  } else if grip.ends_in_puff() {
     puff(edit game, grip.anchor)
   }
 }

@@ -93,3 +93,17 @@ test "a press that may be a pinch blows nothing while it's down, and one puff if
   tail.release(edit game)
   expect game.pool.bubbles.size == 8
 }
+
+test "a press that may be a double click's second holds and drags as any does, but has no puff" (
+  steps: u8,
+  is_drag: Bool,
+) {
+  drag = vec2(0, if is_drag { 2 } else { 0 })
+  var tail = Tail(), game = Game(9, 1)
+  tail.press(vec2(1, 2), doubts: Doubts { may_be_double_click: true })
+  tail.drag(vec2(1, 2) + drag)
+  for _ in 0..steps { tail.step(edit game) }
+  tail.release(edit game)
+  is_tap = steps < 14 and not is_drag
+  expect game.pool == (if is_tap { Game(9, 1) } else { after_gesture(drag, steps) }).pool
+}
