@@ -1,16 +1,17 @@
 import shading { vec2 }
-import ./rules/game { add_loaded_ring }
+import ./rules/fixtures { down }
+import ./rules/game { flick_loaded_ring, step_game }
 import ./rules/ring { Flick }
 import ./rules/ring_motion
 import ./rules/trial { Trial }
 
 fn flick_down(edit game: Game, x: F32, y: F32, bubbles: Int) {
   for _ in 0..bubbles { game.blow(vec2(x, 2.5)) }
-  game.flick(Flick { at: vec2(x, y), heading: vec2(0, 1) })
+  game.flick(Flick { at: vec2(x, y), heading: down })
 }
 
 fn advice_after(edit game: Game, steps: Int) -> Advice {
-  for _ in 0..steps { _ = game.step() }
+  _ = step_game(edit game, steps)
   advice(game, false)
 }
 
@@ -73,35 +74,35 @@ fn circled(game: Game) -> List<Int> {
 test "a strong ring is to be passed if either whirl is circled, in a trial and in the open pool" {
   (units, circles, expected) = each((90, 1, Advice.pass), (10, 0, Advice.follow))
   var game = Game(9, 1, trial: each(some(Trial.fifth), none))
-  add_loaded_ring(edit game, vec2(3, 3), 2500, units, side: each(0, 1))
+  flick_loaded_ring(edit game, vec2(3, 3), 2500, each([units, 0], [0, units]))
   expect circled(game).size == circles and advice(game, false) == expected
 }
 
 test "only a circle on a ring with the most silver brings the advice to pass, even in a tie" {
   (other, expected) = each((69, Advice.pass), (70, Advice.pass), (71, Advice.follow))
   var game = Game(9, 1), is_circled_first = each(false, true)
-  if is_circled_first { add_loaded_ring(edit game, vec2(-4, 3), 2200, 70) }
-  add_loaded_ring(edit game, vec2(4, 3), 3200, other)
-  if not is_circled_first { add_loaded_ring(edit game, vec2(-4, 3), 2200, 70) }
+  if is_circled_first { flick_loaded_ring(edit game, vec2(-4, 3), 2200, [70, 0]) }
+  flick_loaded_ring(edit game, vec2(4, 3), 3200, [other, 0])
+  if not is_circled_first { flick_loaded_ring(edit game, vec2(-4, 3), 2200, [70, 0]) }
   expect circled(game) == [70] and advice(game, false) == expected
 }
 
 test "a circled ring of gold isn't worth a pass" {
   var game = Game(9, 1, trial: :first)
-  add_loaded_ring(edit game, vec2(0, 7.39), 2500, 90)
+  flick_loaded_ring(edit game, vec2(0, 7.39), 2500, [90, 0])
   expect advice_after(edit game, 5) == :breathe
   expect circled(game) == [90] and game.pool.rings[0].gold() == 90
 }
 
 test "a circle doesn't outrank the last flick, the dolphins' turn or a full hoop" {
   var in_trial = Game(9, 1, trial: :first), game = Game(9, 1)
-  add_loaded_ring(edit in_trial, vec2(0, 3), 2500, 90)
+  flick_loaded_ring(edit in_trial, vec2(0, 3), 2500, [90, 0])
   for _ in 0..2 { flick_down(edit in_trial, 8, 2, 0) }
   expect circled(in_trial) == [90] and advice(in_trial, false) == :watch
 
-  add_loaded_ring(edit game, vec2(5, 3), 2500, 90)
+  flick_loaded_ring(edit game, vec2(5, 3), 2500, [90, 0])
   expect advice(game, true) == :join_in
-  add_loaded_ring(edit game, vec2(0, 7.39), 3200, 30)
+  flick_loaded_ring(edit game, vec2(0, 7.39), 3200, [30, 0])
   expect advice_after(edit game, 5) == :cheer and circled(game) == [90]
 }
 

@@ -3,7 +3,7 @@ import ./coach
 import ./rules/outcome { played }
 import ./scene/framing
 
-fn run(edit visit: Visit, steps: Int) {
+fn step_visit(edit visit: Visit, steps: Int) {
   for _ in 0..steps { _ = visit.step() }
 }
 
@@ -26,22 +26,22 @@ fn flick_down(edit visit: Visit, x: F32, y: F32) {
 // Sends a few puffs down through a hoop in the middle.
 fn score_some(edit visit: Visit) {
   for order in [Order.blow, :blow, :flick] { visit.obey(order) }
-  run(edit visit, 180)
+  step_visit(edit visit, 180)
   flick_down(edit visit, 0, 4.5)
-  run(edit visit, 240)
+  step_visit(edit visit, 240)
   expect visit.world().game.pool.tally.score > 0
 }
 
 test "a trial that's left alone doesn't end" {
   var visit = in_trial(:first)
-  run(edit visit, 3600)
+  step_visit(edit visit, 3600)
   expect visit.outcome is none
 }
 
 test "a trial ends by itself just when the last of its breath has surfaced" {
   var visit = in_trial(:first)
   visit.press(place(visit, -3, 2))
-  run(edit visit, 240)
+  step_visit(edit visit, 240)
   visit.release()
   visit.obey(:blow)
   expect visit.world().game.pool.tally.blown == 100
@@ -49,7 +49,7 @@ test "a trial ends by itself just when the last of its breath has surfaced" {
 
   while not visit.world().game.pool.bubbles.is_empty() {
     expect visit.outcome is none
-    run(edit visit, 1)
+    step_visit(edit visit, 1)
   }
 
   expect visit.outcome == played(:first, 0, 0)
@@ -59,13 +59,13 @@ test "a trial ends by itself just when its last ring is gone, though there's bre
   var visit = in_trial(:first)
   for k in 0..4 {
     flick_down(edit visit, F32(k) * 3 - 5, 3)
-    run(edit visit, 15)
+    step_visit(edit visit, 15)
   }
 
   expect visit.world().game.pool.rings.size == 3
   while not visit.world().game.pool.rings.is_empty() {
     expect visit.outcome is none
-    run(edit visit, 1)
+    step_visit(edit visit, 1)
   }
 
   expect visit.outcome == played(:first, 0, 3)
@@ -75,13 +75,13 @@ test "gold in the water doesn't keep a trial going, and silver in a ring does" {
   var visit = in_trial(:first)
   for _ in 0..13 { visit.obey(:blow) }
   flick_down(edit visit, 0, 2)
-  run(edit visit, 120)
+  step_visit(edit visit, 120)
   expect visit.world().game.pool.bubbles.is_empty() and visit.outcome is none
 
   flick_down(edit visit, 0, visit.world().game.pool.rings[0].center().y)
-  run(edit visit, 80)
+  step_visit(edit visit, 80)
   flick_down(edit visit, 0, visit.world().game.pool.rings[1].center().y)
-  run(edit visit, 180)
+  step_visit(edit visit, 180)
   expect visit.outcome == played(:first, 100, 3) and visit.world().game.pool.held_units() > 0
 }
 
@@ -89,7 +89,7 @@ test "the open pool resumes as it was left, after a trial that's started over an
   var visit = Visit(1.6, 1)
   score_some(edit visit)
   for order in [Order.blow, :flick] { visit.obey(order) }
-  run(edit visit, 60)
+  step_visit(edit visit, 60)
   var left = copy visit.open_pool
   expect left.game.pool.held_units() > 0
 
@@ -124,7 +124,7 @@ test "the open pool plays on behind a dialog, and its press goes on" {
   var visit = Visit(1.6, 1)
   visit.press(vec2(0.5, 0.4))
   visit.open(each(Dialog.all))
-  run(edit visit, 60)
+  step_visit(edit visit, 60)
   expect visit.world().game.pool.tally.blown >= 24
 }
 
@@ -134,7 +134,7 @@ test "a dialog ends a trial's hold or drag at no cost" {
   visit.drag(vec2(0.5, each(0.4, 0.8)))
   visit.open(:help)
   visit.close_dialog()
-  run(edit visit, 60)
+  step_visit(edit visit, 60)
   visit.release()
   expect (visit.world().game.breath(), visit.world().game.flicks_left()) == (100, 3)
 }
@@ -160,7 +160,7 @@ fn give(edit visit: Visit, input: Input) {
     :flick => visit.obey(:flick)
     :breathe_in => visit.breathe_in()
     :resize(width) => visit.resize(0.2 + F32(width) / 50)
-    :wait(steps) => run(edit visit, steps / 4)
+    :wait(steps) => step_visit(edit visit, steps / 4)
   }
 }
 
@@ -185,7 +185,7 @@ test "a second after a flick, breathing in leaves the ring, its cargo and the fl
   var visit = in_trial(:first)
   for _ in 0..13 { visit.obey(:blow) }
   flick_down(edit visit, 0, 2)
-  run(edit visit, 60)
+  step_visit(edit visit, 60)
   rings = copy visit.world().game.pool.rings
   expect rings is [ring] and ring.units() > 0
 
@@ -199,7 +199,7 @@ test "a breath that was taken back ten times still reaches the goal, in just its
   for _ in 0..10 {
     for _ in 0..13 { visit.obey(:blow) }
     expect visit.world().game.breath() == 0
-    run(edit visit, 30)
+    step_visit(edit visit, 30)
     visit.breathe_in()
     expect visit.world().game.breath() == 100
   }
@@ -207,12 +207,12 @@ test "a breath that was taken back ten times still reaches the goal, in just its
   for _ in 0..13 { visit.obey(:blow) }
   flick_down(edit visit, 0, 2)
   for newest in 0..2 {
-    run(edit visit, 80)
+    step_visit(edit visit, 80)
     from = visit.world().game.pool.rings[newest].center()
     flick_down(edit visit, from.x, from.y)
   }
 
-  run(edit visit, 900)
+  step_visit(edit visit, 900)
   expect visit.outcome is some(result) and result.score >= 40 and result.flicks == 3
 }
 
@@ -236,7 +236,7 @@ test "after any play, breathing in gains just the silver that's loose within 2 m
 
 test "in the open pool, breathing in takes no air, and doesn't interrupt the dolphins" {
   var visit = Visit(1.6, 1)
-  while visit.world().game.pool.bubbles.size < 10 { run(edit visit, 1) }
+  while visit.world().game.pool.bubbles.size < 10 { step_visit(edit visit, 1) }
   before = copy visit.world().game.pool
   visit.breathe_in()
   expect visit.world().game.pool == before and visit.world().pod.is_playing()
@@ -249,15 +249,15 @@ fn ripple_radii(visit: Visit) -> List<F32> {
 test "each press has a ripple that closes on the spot from 2 m, even with nothing in reach" {
   var visit = in_trial(:fourth)
   visit.breathe_in()
-  run(edit visit, 1)
+  step_visit(edit visit, 1)
   expect visit.world().splashes.ripples.all is [ripple] and ripple.at == vec2(3, 2.5)
   expect ripple_radii(visit)[0].is_near(2, 0.01)
 
-  run(edit visit, 27)
+  step_visit(edit visit, 27)
   visit.breathe_in()
-  run(edit visit, 1)
+  step_visit(edit visit, 1)
   expect ripple_radii(visit) is [first, second] and first < 0.2 and second.is_near(2, 0.01)
-  run(edit visit, 30)
+  step_visit(edit visit, 30)
   expect ripple_radii(visit).is_empty()
 }
 
@@ -266,7 +266,7 @@ test "a press in the open pool or behind a dialog has no ripple, then or later" 
   visit.open(each(Dialog.all))
   visit.breathe_in()
   visit.close_dialog()
-  run(edit visit, 1)
+  step_visit(edit visit, 1)
   expect ripple_radii(visit).is_empty()
 }
 
@@ -281,12 +281,12 @@ fn total_missing_by(miss: F32) -> Int {
     for _ in 0..13 { visit.obey(:blow) }
     flick_down(edit visit, 0, 2)
     for newest in 0..2 {
-      run(edit visit, 85)
+      step_visit(edit visit, 85)
       from = visit.world().game.pool.rings[newest].center()
       flick_down(edit visit, from.x + miss, from.y)
     }
 
-    while visit.outcome is none { run(edit visit, 1) }
+    while visit.outcome is none { step_visit(edit visit, 1) }
     total += visit.world().game.pool.tally.score
   }
 
@@ -312,18 +312,18 @@ fn score_by_advice(trial: Trial, seed: Int) -> Int {
   var visit = Visit(1.6, 1)
   visit.begin(trial, seed)
   visit.press(vec2(0.5, 0.5))
-  while visit.world().game.breath() != 0 { run(edit visit, 1) }
+  while visit.world().game.breath() != 0 { step_visit(edit visit, 1) }
   visit.release()
   flick_at_hoop(edit visit, trial.spot() - vec2(0, 0.5))
   while visit.outcome is none {
-    run(edit visit, 1)
+    step_visit(edit visit, 1)
     if coach.advice(visit.world().game, false) is not :pass { continue }
-    run(edit visit, 20)
+    step_visit(edit visit, 20)
     from = visit.world().game.pool.rings.max_by(ring => ring.silver())?.center() else continue
     flick_at_hoop(edit visit, from)
 
     // The advice to pass stays up until the cargo has crossed over.
-    run(edit visit, 30)
+    step_visit(edit visit, 30)
   }
 
   visit.world().game.pool.tally.score

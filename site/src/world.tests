@@ -1,22 +1,22 @@
 import shading { vec2 }
 
-fn run(edit world: World, seconds: Int) {
+fn play_seconds(edit world: World, seconds: Int) {
   for _ in 0..seconds * 60 { _ = world.step() }
 }
 
 test "the dolphins wait for as long as the viewer holds on" {
   var world = World(1.6, 1)
   world.press(vec2(0.5, 0.4))
-  run(edit world, 20)
+  play_seconds(edit world, 20)
   expect not world.pod.is_playing() and world.game.pool.flicks == 0
 }
 
 test "the keyboard's aim is put away when the dolphins take their turn" {
   var world = World(1.6, 1)
   world.obey(:blow)
-  run(edit world, 14)
+  play_seconds(edit world, 14)
   expect world.tail.aim is not none
-  run(edit world, 2)
+  play_seconds(edit world, 2)
   expect world.pod.is_playing() and world.tail.aim is none
 }
 
@@ -50,7 +50,7 @@ test "the score and the air outlast the seventh hoop, after which the hoops star
 
 test "starting over clears the score, the air and the round, and keeps the window" {
   var world = World(0.5, 1)
-  run(edit world, 60)
+  play_seconds(edit world, 60)
   expect world.game.round > 0
 
   world.start_over(2)
@@ -61,15 +61,15 @@ test "starting over clears the score, the air and the round, and keeps the windo
 
 test "a full hoop makes the mother want to leap" {
   var world = World(1.6, 1)
-  run(edit world, 2)
+  play_seconds(edit world, 2)
   expect not world.pod.mother.wants_to_leap
-  run(edit world, 5)
+  play_seconds(edit world, 5)
   expect world.game.is_hoop_full() and world.pod.mother.wants_to_leap
 }
 
 test "a narrower window brings the jars in, and leaves the air as it was" {
   var world = World(1.6, 1)
-  run(edit world, 8)
+  play_seconds(edit world, 8)
   before = copy world.game.pool
   world.resize(0.5)
   expect world.game.jars()[1].x.is_near(3.4, 0.001) and world.game.pool == before
@@ -142,7 +142,7 @@ test "whatever the viewer was doing, the tail is still in view once the window i
 test "a trial that's left alone for a minute has no air and no ring" {
   var world = World(each(0.46, 1.6), 1, trial: each(Trial.all))
   expect not world.pod.is_playing()
-  run(edit world, 60)
+  play_seconds(edit world, 60)
   expect world.game.pool.tally.blown == 0 and world.game.pool.flicks == 0
 }
 
@@ -184,6 +184,6 @@ test "each trial can be won by pointer, in a wide window and on a phone" {
   expect rules.hoop_x.abs() + rules.width / 2 + 0.2 < world.game.half_width
 
   _ = play_by_pointer(edit world, rules, rules.hoop().at)
-  run(edit world, 10)
+  play_seconds(edit world, 10)
   expect world.game.pool.tally.score >= rules.goal
 }

@@ -1,22 +1,16 @@
+import ./fixtures { deep_hoop, down, events_in, sizes }
 import ./ring { Flick }
 
-const deep_hoop = Hoop { at: vec2(0, 7.4), radius: 1.6 }
-const down = vec2(0, 1)
-
 // Any rings stay where they are, and catch nothing.
-fn run(edit pool: Pool, steps: Int) -> List<Event> {
-  var events = List<Event>()
-  for _ in 0..steps { step(edit pool, deep_hoop, edit events) }
-  events
+fn step_bubbles(edit pool: Pool, steps: Int) -> List<Event> {
+  events_in(steps, (edit events) => step(edit pool, deep_hoop, edit events))
 }
-
-fn sizes(pool: Pool) -> List<Int> { pool.bubbles.map(loose => loose.air.units()) }
 
 test "a bubble lifts off the floor, even under a ring that's coming down on it" {
   var pool = Pool()
   pool.blow(1, vec2(0, 9))
   pool.flick(Flick { at: vec2(0, 8.5), heading: down })
-  _ = run(edit pool, 1)
+  _ = step_bubbles(edit pool, 1)
   expect pool.bubbles[0].at.y < 9
 }
 
@@ -24,7 +18,7 @@ test "a bubble lifts off the floor, even under a ring that's coming down on it" 
 fn sweep_down(edit pool: Pool, x: F32) -> List<Event> {
   pool.blow(5, vec2(x, 7.2))
   pool.flick(Flick { at: vec2(x, 7.4), heading: down })
-  events = run(edit pool, 8)
+  events = step_bubbles(edit pool, 8)
   expect pool.bubbles[0].at.y > 7.4
   events
 }
@@ -48,7 +42,7 @@ test "in still water, a bubble rises 44 cm a second and 2 more for each unit, si
 
   // This is quick, so that the largest is still too young to break.
   _ = pool.move_bubble(0, down * 8, 0.125, deep_hoop)
-  _ = run(edit pool, 30)
+  _ = step_bubbles(edit pool, 30)
   expect pool.bubbles[0].at.y.is_near(8 - (0.44 + 0.02 * F32(units)) / 2, 0.001)
 }
 
@@ -56,9 +50,9 @@ test "16 units hold together, and 17 break in two after a moment" {
   var pool = Pool()
   pool.blow(16, vec2(-3, 6))
   pool.blow(17, vec2(3, 6))
-  _ = run(edit pool, 45)
+  _ = step_bubbles(edit pool, 45)
   expect sizes(pool) == [16, 17]
-  _ = run(edit pool, 5)
+  _ = step_bubbles(edit pool, 5)
   expect sizes(pool) == [16, 9, 8]
   expect pool.bubbles[1].at.y.is_near(pool.bubbles[2].at.y, 0.001)
 }
@@ -67,17 +61,17 @@ test "bubbles merge only if they overlap well" {
   // Each has a radius of 10 cm.
   var pool = Pool()
   for at in [vec2(0, 6), vec2(0.13, 6), vec2(3, 6), vec2(3.15, 6)] { pool.blow(4, at) }
-  _ = run(edit pool, 30)
+  _ = step_bubbles(edit pool, 30)
   expect sizes(pool) == [8, 4, 4]
 }
 
 test "a new bubble waits a moment before it merges, even with an old one" {
   var pool = Pool()
   pool.blow(4, vec2(0, 6))
-  _ = run(edit pool, 60)
+  _ = step_bubbles(edit pool, 60)
   pool.blow(4, pool.bubbles[0].at)
-  _ = run(edit pool, 22)
+  _ = step_bubbles(edit pool, 22)
   expect sizes(pool) == [4, 4]
-  _ = run(edit pool, 4)
+  _ = step_bubbles(edit pool, 4)
   expect sizes(pool) == [8]
 }

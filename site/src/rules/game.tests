@@ -1,24 +1,20 @@
 import shading { direction }
 import ./air { Air }
 import ./bubble { Bubble }
+import ./fixtures { add_loaded_ring, down, events_in }
 import ./pool { WhirlId }
-import ./ring { Side }
 import ./whirl { Pull }
 
-const down = vec2(0, 1)
-
-fn run(edit game: Game, steps: Int) -> List<Event> {
-  var events = List<Event>()
-  for _ in 0..steps { events.append(game.step()) }
-  events
+pub fn step_game(edit game: Game, steps: Int) -> List<Event> {
+  events_in(steps, (edit events) => events.append(game.step()))
 }
 
 fn deliver(edit game: Game, bubbles: Int) -> List<Event> {
   for _ in 0..bubbles { game.blow(vec2(0, 2.5)) }
   game.flick(Flick { at: vec2(0, 2.2), heading: down })
-  _ = run(edit game, 200)
+  _ = step_game(edit game, 200)
   game.flick(Flick { at: vec2(0, 4.6), heading: down })
-  run(edit game, 600)
+  step_game(edit game, 600)
 }
 
 test "a full hoop moves on, and the score is kept" {
@@ -36,7 +32,7 @@ test "too little air leaves the hoop waiting for more" {
 
 test "the jars' air rises without scoring" {
   var game = Game(9, 1)
-  _ = run(edit game, 900)
+  _ = step_game(edit game, 900)
   expect game.pool.tally.surfaced.silver > 50 and game.pool.tally.score == 0
 }
 
@@ -63,7 +59,7 @@ test "after any play, what was reported adds up to the tally, and all the air co
     at = vec2(F32(move.x) / 50, F32(move.y) / 28)
     for _ in 0..move.bubbles / 8 { game.blow(at) }
     game.flick(Flick { at, heading: direction(F32(move.angle) / 40), pull: move.pull })
-    events.append(run(edit game, move.pause / 2))
+    events.append(step_game(edit game, move.pause / 2))
   }
 
   var settled = copy game.pool
@@ -88,24 +84,24 @@ test "a hoop is full at exactly its goal, and stays a while before the next begi
   score(edit game, 1)
   expect game.filled == 30 and game.is_hoop_full()
 
-  _ = run(edit game, 140)
+  _ = step_game(edit game, 140)
   expect (game.round, game.progress()) == (0, 1)
-  _ = run(edit game, 20)
+  _ = step_game(edit game, 20)
   expect (game.round, game.progress()) == (1, 0)
   score(edit game, 9)
   expect game.progress() == 0.2 and game.pool.tally.score == 39
 }
 
-// Flicks a ring straight down, with this much silver in one of its whirls.
-pub fn add_loaded_ring(edit game: Game, at: Vec2, pull: Pull, units: Size, side: Side = 0) {
-  game.flick(Flick { at, heading: down, pull })
-  game.pool.blow(units, at)
-  game.pool.feed(WhirlId { ring: game.pool.rings.size - 1, side }, game.pool.bubbles.size - 1)
+// Only this module can change a game's pool, so other modules' tests load it through here.
+pub fn flick_loaded_ring(edit game: Game, at: Vec2, pull: Pull, cargoes: [Size; 2]) {
+  add_loaded_ring(edit game.pool, Flick { at, heading: down, pull }, cargoes)
 }
 
 // ## Trials
 
-test "each trial has the ticket's spot, hoop, flicks and goal, in any window" (width: u8) {
+test "each trial has the spot, hoop, flicks and goal in README.md's table, in any window" (
+  width: u8,
+) {
   (index, spot, hoop, radius, flicks, goal) = each(
     (0, vec2(0, 2.5), vec2(0, 7.4), F32(1.8), 3, 40),
     (1, vec2(-2, 2.5), vec2(2, 7.4), F32(1.6), 4, 50),
@@ -115,7 +111,7 @@ test "each trial has the ticket's spot, hoop, flicks and goal, in any window" (w
   )
 
   var game = Game(4.25 + F32(width) / 10, 1, trial: Trial.all[index])
-  _ = run(edit game, 60)
+  _ = step_game(edit game, 60)
   expect game.trial?.spot() == spot and game.hoop == Hoop { at: hoop, radius }
   expect (game.breath(), game.flicks_left(), game.goal()) == (100, flicks, goal)
 }
@@ -144,7 +140,7 @@ test "a trial's hoop is crowned once, stays put when it's full, and goes on scor
   score(edit game, 39)
   expect not game.is_hoop_full()
   game.pool.blow(1, game.hoop.at - down * 0.001)
-  expect run(edit game, 600).count(happened => happened is :filled(_)) == 1
+  expect step_game(edit game, 600).count(happened => happened is :filled(_)) == 1
   score(edit game, 9)
   expect (game.round, game.pool.tally.score) == (0, 49) and game.hoop == Trial.first.hoop()
 }
@@ -172,7 +168,7 @@ test "in trials 3 and 5, whirls and bubbles from 4 to 6 m deep go 1/60 m farther
 test "the strongest ring fades no faster in the current" {
   var game = Game(9, 1, trial: :third)
   game.flick(Flick { at: vec2(0, 4.5), heading: down })
-  _ = run(edit game, 30)
+  _ = step_game(edit game, 30)
   expect game.pool.rings[0].whirls.all(core => core.pull == 2740)
   expect game.pool.rings[0].center().x.is_near(0.5, 0.001)
 }
@@ -256,12 +252,7 @@ test "the open pool has no breath to draw air into" {
 
 test "both cargoes come loose for a ring that's flicked 40 cm to either side of theirs" {
   var game = Game(9, 1)
-  game.flick(Flick { at: vec2(0, 4), heading: down, pull: 2000 })
-  for side in 0..=1 {
-    game.pool.blow(20, vec2(0, 4))
-    game.pool.feed(WhirlId { ring: 0, side }, 0)
-  }
-
+  flick_loaded_ring(edit game, vec2(0, 4), 2000, [20, 20])
   game.flick(Flick { at: vec2(each(F32(0.4), -0.4), 4), heading: down })
   expect game.step().count(happened => happened is :passed(_)) == 2
   expect game.pool.held_units() == 0 and game.pool.loose_units() >= 40

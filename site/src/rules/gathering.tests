@@ -1,16 +1,13 @@
 import shading { vec2 }
+import ./air { Air }
+import ./fixtures { add_loaded_ring, deep_hoop, down, load }
 import ./ring { Flick }
 import ./whirl { Pull }
 
-const deep_hoop = Hoop { at: vec2(0, 7.4), radius: 1.6 }
-
 // Adds a ring whose first whirl is at (x, 4) and holds this much. Its second is out of the way.
 fn add_whirl(edit pool: Pool, x: F32, pull: Pull, units: Size) {
-  pool.flick(Flick { at: vec2(x, 3.25), heading: vec2(1, 0), pull })
-  id = WhirlId { ring: pool.rings.size - 1, side: 0 }
-  pool.blow(units, vec2(x, 4))
-  if units > 0 { pool.feed(id, 0) }
-  expect pool.whirl(id).at == vec2(x, 4) and pool.whirl(id).cargo.units() == units
+  add_loaded_ring(edit pool, Flick { at: vec2(x, 3.25), heading: vec2(1, 0), pull }, [units, 0])
+  expect pool.rings[pool.rings.size - 1].whirls[0].at == vec2(x, 4)
 }
 
 // Whether a whirl with a pull of 1000 gives up its ten units to this one.
@@ -84,13 +81,12 @@ fn Core.at(self, way: F32) -> Vec2 { vec2(F32(@x) * way / 12, 4 + F32(@y) / 24) 
 fn pool_of(rings: [[Core; 2]], way: F32) -> Pool {
   var pool = Pool()
   for index, cores in rings {
-    pool.flick(Flick { at: vec2(0, 4), heading: vec2(0, 1) })
+    pool.flick(Flick { at: vec2(0, 4), heading: down })
     for side in 0..=1 {
       (id, core) = (WhirlId { ring: index, side }, cores[if way > 0 { side } else { 1 - side }])
       _ = pool.move_whirl(id, core.at(way), deep_hoop)
       pool.fade(id, 3200 - 600 * core.strength)
-      pool.blow(min(core.units / 4, pool.whirl(id).room()), core.at(way))
-      if not pool.bubbles.is_empty() { pool.feed(id, 0) }
+      load(edit pool, id, Air { silver: min(core.units / 4, pool.whirl(id).room()) })
     }
   }
 

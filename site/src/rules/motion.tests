@@ -1,16 +1,12 @@
 import random
 import shading { vec2 }
 import ./air { Air }
+import ./fixtures { add_loaded_ring, deep_hoop, down, events_in, load }
 import ./pool { WhirlId }
 import ./ring { Flick }
 
-const deep_hoop = Hoop { at: vec2(0, 7.4), radius: 1.6 }
-const down = vec2(0, 1)
-
-fn run(edit pool: Pool, steps: Int) -> List<Event> {
-  var events = List<Event>()
-  for _ in 0..steps { step(edit pool, deep_hoop, edit events) }
-  events
+fn step_pool(edit pool: Pool, steps: Int) -> List<Event> {
+  events_in(steps, (edit events) => step(edit pool, deep_hoop, edit events))
 }
 
 // A ring that's about to pass down through twenty units of air.
@@ -24,8 +20,8 @@ fn fed_ring() -> Pool {
 test "a bubble in still water rises at its own speed, and surfaces" {
   var pool = Pool()
   pool.blow(3, vec2(0, 1))
-  expect run(edit pool, 115).is_empty()
-  expect run(edit pool, 10) is [:surfaced(_, Air { silver: 3, gold: 0 })]
+  expect step_pool(edit pool, 115).is_empty()
+  expect step_pool(edit pool, 10) is [:surfaced(_, Air { silver: 3, gold: 0 })]
   expect pool.bubbles.is_empty()
 }
 
@@ -33,33 +29,33 @@ test "bubbles that touch merge, and one that's too large splits" {
   var pool = Pool()
   pool.blow(12, vec2(0, 5))
   pool.blow(11, vec2(0.1, 5))
-  _ = run(edit pool, 30)
+  _ = step_pool(edit pool, 30)
   expect pool.bubbles.map(loose => loose.air.units()) == [23]
-  _ = run(edit pool, 30)
+  _ = step_pool(edit pool, 30)
   expect pool.bubbles.map(loose => loose.air.units()) == [12, 11]
 }
 
 test "bubbles gather in both cores, and travel down with the ring" {
   var pool = fed_ring()
-  _ = run(edit pool, 120)
+  _ = step_pool(edit pool, 120)
   expect pool.held_units() == 20 and pool.rings[0].center().y > 4
   expect pool.rings[0].whirls.all(core => core.cargo.units() >= 8)
 }
 
 test "one ring fades before the hoop, and all of its air comes back up" {
   var pool = fed_ring()
-  _ = run(edit pool, 1500)
+  _ = step_pool(edit pool, 1500)
   expect pool.tally.score == 0 and pool.tally.surfaced == Air { silver: 20 }
 }
 
 test "a second ring takes the cargo from the first, and carries it through the hoop" {
   var pool = fed_ring()
-  _ = run(edit pool, 220)
+  _ = step_pool(edit pool, 220)
   pool.flick(Flick { at: pool.rings[0].center() - down * 0.4, heading: down })
-  expect run(edit pool, 60).count(happened => happened is :passed(_)) == 2
+  expect step_pool(edit pool, 60).count(happened => happened is :passed(_)) == 2
   expect pool.rings.map(carrier => carrier.units()) == [0, 20]
 
-  _ = run(edit pool, 1800)
+  _ = step_pool(edit pool, 1800)
   expect pool.tally.score == 20 and pool.tally.surfaced == Air { gold: 20 }
 }
 
@@ -70,13 +66,8 @@ test "a fresh ring that's flicked on top of a tired one takes over a cargo of an
   ahead: i8,
 ) {
   var pool = Pool()
-  pool.flick(Flick { at: vec2(0, 2.2), heading: down })
-  for side in 0..=1 {
-    pool.blow(1 + size / 2, vec2(0, 2.2))
-    pool.feed(WhirlId { ring: 0, side }, 0)
-  }
-
-  _ = run(edit pool, 100 + Int(pause) / 2)
+  add_loaded_ring(edit pool, Flick { at: vec2(0, 2.2), heading: down }, [1 + size / 2; 2])
+  _ = step_pool(edit pool, 100 + Int(pause) / 2)
   cargo = pool.held_units()
 
   // It's up to 20 cm off, each way.
@@ -85,7 +76,7 @@ test "a fresh ring that's flicked on top of a tired one takes over a cargo of an
     heading: down,
   })
 
-  _ = run(edit pool, 60)
+  _ = step_pool(edit pool, 60)
   expect pool.rings[1].units() >= cargo
 }
 
@@ -93,7 +84,7 @@ test "a bubble floats out of a whirl that pulls less than it rises" {
   var pool = Pool()
   pool.flick(Flick { at: vec2(0, 6), heading: down, pull: 450 })
   pool.blow(1, pool.rings[0].whirls[0].at)
-  _ = run(edit pool, 180)
+  _ = step_pool(edit pool, 180)
   expect pool.held_units() == 0 and pool.bubbles[0].at.y < pool.rings[0].center().y - 1
 }
 
@@ -107,7 +98,7 @@ test "a whirl whose pull only ties with a bubble's rise can't keep it circling" 
   })
 
   pool.blow(units, pool.rings[0].whirls[0].at + vec2(F32(x), F32(y)) / 500)
-  _ = run(edit pool, 180)
+  _ = step_pool(edit pool, 180)
   expect pool.held_units() == 0
   expect pool.bubbles.any(loose => (loose.at - pool.rings[0].whirls[0].at).length() > 0.36)
 }
@@ -139,19 +130,6 @@ fn flick_apart(edit pool: Pool) {
   pool.flick(Flick { at: vec2(F32(pool.flicks) * 10 + 10, 4), heading: down })
 }
 
-fn load(edit pool: Pool, id: WhirlId, air: Air) {
-  if air.gold > 0 {
-    pool.blow(air.gold, deep_hoop.at - down)
-    _ = pool.move_bubble(pool.bubbles.size - 1, down, 2, deep_hoop)
-    pool.feed(id, pool.bubbles.size - 1)
-  }
-
-  if air.silver > 0 {
-    pool.blow(air.silver, pool.whirl(id).at)
-    pool.feed(id, pool.bubbles.size - 1)
-  }
-}
-
 // Rings that carry this much silver, oldest first.
 fn rings_carrying(silvers: [Size]) -> Pool {
   var pool = Pool()
@@ -169,8 +147,8 @@ test "a ninth flick sends the oldest empty ring away, and leaves an older one it
   var pool = rings_carrying([50, 0, 0, 0, 0, 0, 0, 0])
   var undisturbed = copy pool
   flick_apart(edit pool)
-  _ = run(edit pool, 32)
-  _ = run(edit undisturbed, 32)
+  _ = step_pool(edit pool, 32)
+  _ = step_pool(edit undisturbed, 32)
   expect numbers(pool) == [0, 2, 3, 4, 5, 6, 7, 8] and pool.rings[0].silver() == 50
   expect pool.rings[0].whirls.map(core => core.pull)
     == undisturbed.rings[0].whirls.map(core => core.pull)
@@ -179,7 +157,7 @@ test "a ninth flick sends the oldest empty ring away, and leaves an older one it
 test "of eight loaded rings, the older of the two lightest goes, and its air comes loose" {
   var pool = rings_carrying([30, 20, 5, 40, 5, 10, 25, 15])
   flick_apart(edit pool)
-  _ = run(edit pool, 32)
+  _ = step_pool(edit pool, 32)
   expect numbers(pool) == [0, 1, 3, 4, 5, 6, 7, 8]
   expect (pool.tally.blown, pool.loose_units(), pool.held_units()) == (150, 5, 145)
 }
@@ -189,7 +167,7 @@ test "gold doesn't keep a ring from being sent away, and its score stays" {
   load(edit pool, WhirlId { ring: 1, side: 0 }, Air { gold: 40 })
   expect pool.rings[1].gold() == 40 and pool.tally.score == 40
   flick_apart(edit pool)
-  _ = run(edit pool, 32)
+  _ = step_pool(edit pool, 32)
   expect numbers(pool) == [0, 2, 3, 4, 5, 6, 7, 8] and pool.tally.score == 40
 }
 
@@ -198,10 +176,10 @@ test "a ring that catches a bubble as it fades still goes, and no other goes in 
   var pool = Pool()
   for _ in 0..11 { flick_apart(edit pool) }
   pool.blow(3, pool.rings[catcher].whirls[0].at)
-  _ = run(edit pool, 2)
+  _ = step_pool(edit pool, 2)
   expect pool.rings[catcher].silver() == 3
 
-  _ = run(edit pool, 30)
+  _ = step_pool(edit pool, 30)
   expect numbers(pool) == [3, 4, 5, 6, 7, 8, 9, 10]
   expect pool.rings.all(left => left.pull() > 2700)
 }
@@ -225,9 +203,9 @@ test "in any play, each flick past eight sends away just the lightest of the rin
     flick_apart(edit pool)
     id = WhirlId { ring: Int(turn.ring) % pool.rings.size, side: turn.side }
     load(edit pool, id, Air { silver: turn.silver, gold: turn.gold })
-    if turn.waits { _ = run(edit pool, 3) }
+    if turn.waits { _ = step_pool(edit pool, 3) }
   }
 
-  _ = run(edit pool, 32)
+  _ = step_pool(edit pool, 32)
   expect numbers(pool) == staying
 }

@@ -1,10 +1,8 @@
 import shading { vec2 }
+import ./fixtures { down, sizes }
 
-const deep_hoop = Hoop { at: vec2(0, 7), radius: 1.5 }
-const down = vec2(0, 1)
+const hoop_at_7m = Hoop { at: vec2(0, 7), radius: 1.5 }
 const first_whirl = WhirlId { ring: 0, side: 0 }
-
-fn sizes(pool: Pool) -> List<Int> { pool.bubbles.map(loose => loose.air.units()) }
 
 test "bubbles merge nearer to the larger one, and an odd one splits without loss" {
   var pool = Pool()
@@ -32,9 +30,9 @@ test "there are no empty bubbles" {
 test "a bubble that bobs through the hoop scores only the first time" {
   var pool = Pool()
   pool.blow(6, vec2(0, 6.5))
-  expect pool.move_bubble(0, down, 1, deep_hoop) == 6
-  expect pool.move_bubble(0, -down, 1, deep_hoop) == 0
-  expect pool.move_bubble(0, down, 1, deep_hoop) == 0
+  expect pool.move_bubble(0, down, 1, hoop_at_7m) == 6
+  expect pool.move_bubble(0, -down, 1, hoop_at_7m) == 0
+  expect pool.move_bubble(0, down, 1, hoop_at_7m) == 0
   expect pool.tally.score == 6
 }
 
@@ -44,7 +42,7 @@ test "a cargo scores as its whirl goes through the hoop, and is still gold when 
   pool.flick(Flick { at: vec2(0, 6), heading: down })
   pool.feed(first_whirl, 0)
   expect (pool.loose_units(), pool.held_units()) == (0, 6)
-  expect pool.move_whirl(first_whirl, vec2(-0.7, 7.2), deep_hoop) == 6
+  expect pool.move_whirl(first_whirl, vec2(-0.7, 7.2), hoop_at_7m) == 6
 
   pool.fade(first_whirl, 9999)
   expect pool.bubbles.map(loose => loose.air) == [Air { gold: 6 }]
@@ -65,7 +63,7 @@ test "a ring goes once both of its whirls are spent" {
 test "a bubble that's driven at the floor slides along it" {
   var pool = Pool()
   pool.blow(6, vec2(0, 8))
-  _ = pool.move_bubble(0, vec2(2, 5), 1, deep_hoop)
+  _ = pool.move_bubble(0, vec2(2, 5), 1, hoop_at_7m)
   expect pool.bubbles[0].at == vec2(2, 9)
 }
 
@@ -86,6 +84,6 @@ test "air that slants past the rim scores by where it passes the hoop, and not w
   for _ in 0..2 { pool.blow(6, from) }
   pool.flick(Flick { at: from + vec2(0.75, 0), heading: down })
   pool.feed(first_whirl, 1)
-  expect pool.move_whirl(first_whirl, to, deep_hoop) == points
-  expect pool.move_bubble(0, to - from, 1, deep_hoop) == points
+  expect pool.move_whirl(first_whirl, to, hoop_at_7m) == points
+  expect pool.move_bubble(0, to - from, 1, hoop_at_7m) == points
 }
