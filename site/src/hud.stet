@@ -1,6 +1,6 @@
 // The words and numbers that lie over the picture.
 import ./coach
-import ./rules/ledger
+import ./rules/ledger { Ledger }
 import ./session
 
 pub view Scoreboard() {
@@ -37,7 +37,7 @@ pub view Advice() {
 }
 
 pub view CountOfAir() {
-  live count = ledger.of_game(session.visit.world().game)
+  live count = Ledger(session.visit.world().game)
 
   <footer class="ledger">{@count.text()}</footer>
 }

@@ -92,7 +92,9 @@ test "a hoop is full at exactly its goal, and stays a while before the next begi
   expect game.progress() == 0.2 and game.pool.tally.score == 39
 }
 
-// Only this module can change a game's pool, so other modules' tests load it through here.
+// Only this module can change a game's pool, so other modules' tests use these two.
+pub fn open_game_with(pool: Pool) -> Game { Game { ..Game(9, 1), pool } }
+
 pub fn flick_loaded_ring(edit game: Game, at: Vec2, pull: Pull, cargoes: [Size; 2]) {
   add_loaded_ring(edit game.pool, Flick { at, heading: down, pull }, cargoes)
 }

@@ -1,34 +1,27 @@
 // The count of air that the viewer reads.
 import ./game { Game }
-import ./pool { Pool }
 
 // Only a trial has a `breath`.
-pub type Ledger { breath: Int? = none, blown: Int, loose: Int, held: Int, surfaced: Int }
+pub type Ledger { breath: Int?, blown: Int, loose: Int, held: Int, surfaced: Int }
   claim @blown == @loose + @held + @surfaced
   claim @loose >= 0 and @held >= 0 and @surfaced >= 0
   claim if @breath is some(left) { left >= 0 and left + @loose + @held + @surfaced == 100 }
 
-pub fn Ledger.new(pool: Pool) -> Ledger {
-  // Each figure counts both the silver and the gold in its own place.
-  claim result.blown == pool.tally.blown
-  claim result.loose == pool.bubbles.sum(bubble => bubble.air.silver + bubble.air.gold)
-  claim result.surfaced == pool.tally.surfaced.silver + pool.tally.surfaced.gold
-
-  Ledger {
-    blown: pool.tally.blown,
-    loose: pool.loose_units(),
-    held: pool.held_units(),
-    surfaced: pool.tally.surfaced.units(),
-  }
-}
-
-pub fn of_game(game: Game) -> Ledger {
+pub fn Ledger.new(game: Game) -> Ledger {
   claim (result.breath is none) == (game.trial is none)
+
+  // Each figure counts both the silver and the gold in its own place.
   claim result.blown == game.pool.tally.blown
   claim result.loose == game.pool.bubbles.sum(bubble => bubble.air.silver + bubble.air.gold)
   claim result.surfaced == game.pool.tally.surfaced.silver + game.pool.tally.surfaced.gold
 
-  Ledger { ..Ledger(game.pool), breath: game.breath() }
+  Ledger {
+    breath: game.breath(),
+    blown: game.pool.tally.blown,
+    loose: game.pool.loose_units(),
+    held: game.pool.held_units(),
+    surfaced: game.pool.tally.surfaced.units(),
+  }
 }
 
 pub fn Ledger.text(self) -> Text {

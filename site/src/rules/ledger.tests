@@ -1,10 +1,11 @@
 import shading { vec2 }
+import ./game { open_game_with }
 import ./hoop { Hoop }
-import ./pool { WhirlId }
+import ./pool { Pool, WhirlId }
 import ./ring { Flick }
 
 test "an empty pool has nothing to count" {
-  expect Ledger(Pool()).text() == "0 blown = 0 loose + 0 in rings + 0 surfaced"
+  expect Ledger(Game(9, 1)).text() == "0 blown = 0 loose + 0 in rings + 0 surfaced"
 }
 
 test "silver and gold are both counted, whether they're loose, held or surfaced" {
@@ -20,12 +21,12 @@ test "silver and gold are both counted, whether they're loose, held or surfaced"
   pool.feed(WhirlId { ring: 0, side: 0 }, 3)
   pool.feed(WhirlId { ring: 0, side: 1 }, 2)
   expect pool.tally.score == 42
-  expect Ledger(pool).text() == "63 blown = 3 loose + 12 in rings + 48 surfaced"
+  expect Ledger(open_game_with(pool)).text() == "63 blown = 3 loose + 12 in rings + 48 surfaced"
 }
 
 test "a trial's count includes its breath" {
   var game = Game(9, 1, trial: :first)
-  expect of_game(game).text() == "100 = 100 breath + 0 loose + 0 in rings + 0 surfaced"
+  expect Ledger(game).text() == "100 = 100 breath + 0 loose + 0 in rings + 0 surfaced"
   for _ in 0..100 { game.blow(vec2(0, 2)) }
-  expect of_game(game).text() == "100 = 0 breath + 100 loose + 0 in rings + 0 surfaced"
+  expect Ledger(game).text() == "100 = 0 breath + 100 loose + 0 in rings + 0 surfaced"
 }
