@@ -109,7 +109,7 @@ pub fn Visit.step(edit self) -> List<Event> {
 
   if @stands_still() { return [] }
   events = if edit @attempt is some(world) { world.step() } else { @open_pool.step() }
-  if @world().game.is_spent() { @finish() }
+  if @world().game.is_played_out() { @finish() }
   events
 }
 

@@ -38,7 +38,9 @@ pub type Game {
   claim 0 <= @filled <= @pool.tally.score
   claim every pub method except [step] { @round == old @round and @filled == old @filled }
   // Only a step weakens a ring, and only a flick sends one away.
-  claim every method except [step, flick] { spins(@pool.rings) == spins(old @pool.rings) }
+  claim every method except [step, step_open_pool, step_water, flick] {
+    spins(@pool.rings) == spins(old @pool.rings)
+  }
   // A trial keeps to its breath and its flicks, and its hoop stays put.
   claim every method { @trial == old @trial }
   claim if @trial is some(rules) { @pool.tally.blown <= 100 and @pool.flicks <= rules.flicks }
@@ -69,7 +71,7 @@ pub fn Game.progress(self) -> F32 { min(F32(@filled) / F32(@goal()), 1) }
 pub fn Game.is_hoop_full(self) -> Bool { @filled >= @goal() }
 
 // Whether a trial has nothing left to score, or nothing left to carry it down.
-pub fn Game.is_spent(self) -> Bool {
+pub fn Game.is_played_out(self) -> Bool {
   (@breath() == 0 and not @pool.has_silver()) or (not @can_flick() and @pool.rings.is_empty())
 }
 
@@ -179,17 +181,34 @@ pub fn Game.step(edit self) -> List<Event> {
   claim if @trial is not none { @pool.tally.blown == old @pool.tally.blown }
 
   @steps += 1
-  if @trial is none { @leak_from_jars() }
-  score_before = @pool.tally.score
-  motion.step(edit @pool, @hoop, edit @events, current: @current())
-  @filled += @pool.tally.score - score_before
-  if @is_hoop_full() { @finish_round() }
-  if @trial is none { @drift_hoop() }
+  if @trial is none { @step_open_pool() } else { @step_water() }
   replace(edit @events, [])
 }
 
 spec fn are_on_one_side(hoop: Hoop, a: Vec2, b: Vec2) -> Bool {
   (a.y < hoop.at.y) == (b.y < hoop.at.y)
+}
+
+// Moves the rings and the air, and puts their points in the hoop. A trial's step is only this.
+fn Game.step_water(edit self) {
+  score_before = @pool.tally.score
+  motion.step(edit @pool, @hoop, edit @events, current: @current())
+  @filled += @pool.tally.score - score_before
+  if @is_hoop_full() {
+    if @steps_full == 0 { @events.push(:filled(@hoop)) }
+    @steps_full += 1
+  }
+}
+
+// ## The open pool's jars and rounds
+
+fn Game.step_open_pool(edit self) {
+  proved require @trial is none
+
+  @leak_from_jars()
+  @step_water()
+  if @is_hoop_full() and @steps_full == steps_to_linger { @begin_next_round() }
+  @drift_hoop()
 }
 
 fn Game.drift_hoop(edit self) {
@@ -214,10 +233,8 @@ fn Game.leak_from_jars(edit self) {
   }
 }
 
-fn Game.finish_round(edit self) {
-  if @steps_full == 0 { @events.push(:filled(@hoop)) }
-  @steps_full += 1
-  if @steps_full == steps_to_linger and @trial is none {
-    (@round, @filled, @steps_full) = (@round + 1, 0, 0)
-  }
+fn Game.begin_next_round(edit self) {
+  proved require @trial is none
+
+  (@round, @filled, @steps_full) = (@round + 1, 0, 0)
 }
