@@ -16,6 +16,11 @@ const depth_weight: F32 = 4
 const passing_distance: F32 = 0.8
 const passing_margin = 150
 
+// A ring's two whirls usually pull equally hard, and taking the first would favor one side. So a
+// cargo is offered to the nearer, and a loose bubble goes to the higher, or to the nearer if
+// they're about level.
+type TieBreak = nearer | higher_or_nearer
+
 pub fn step(edit pool: Pool, hoop: Hoop, edit events: List<Event>) {
   // No cargo is knocked loose unless there's a whirl to take it over.
   claim before Pool.release(now, id) {
@@ -54,28 +59,39 @@ pub fn draw_at(pool: Pool, at: Vec2) -> Vec2? {
   (whirl.at - at).normalize_or_zero() * (meters_a_second(whirl.pull) * nearness * nearness)
 }
 
-// The whirl that a loose bubble here is drawn to. Of equals it's the higher, or the nearer if
-// they're about level. So a slanted ring keeps most of its air in one whirl, to fit a narrow hoop.
-fn catcher_at(pool: Pool, at: Vec2) -> WhirlId? {
-  strongest_near(pool, at, center => (center - at).length() + center.y * depth_weight)
-}
+// The whirl that a loose bubble here is drawn to. Since the higher wins a tie, a slanted ring keeps
+// most of its air in one whirl, to fit a narrow hoop.
+fn catcher_at(pool: Pool, at: Vec2) -> WhirlId? { strongest_near(pool, at, :higher_or_nearer) }
 
-// The strongest whirl that's in reach and has room for more air. A ring's two whirls usually tie,
-// and taking the first would favor one side, so of equals it's the one with the least `cost`.
-fn strongest_near(pool: Pool, at: Vec2, cost: fn(Vec2) -> F32) -> WhirlId? {
+// The strongest whirl that's in reach and has room for more air.
+fn strongest_near(pool: Pool, at: Vec2, tie_break: TieBreak) -> WhirlId? {
   claim if result is some(id) { id.ring < pool.rings.size }
 
-  var strongest: WhirlId? = none, pull = 0, least: F32 = 0
+  var strongest: WhirlId? = none
   for index, ring in pool.rings {
     for side, whirl in ring.whirls {
-      could_win = whirl.pull >= pull and whirl.room() > 0 and (whirl.at - at).length() < reach
-      if could_win and (whirl.pull > pull or cost(whirl.at) < least) {
-        (strongest, pull, least) = (WhirlId { ring: index, side }, whirl.pull, cost(whirl.at))
-      }
+      if not can_draw_from(whirl, at) { continue }
+      if strongest is some(id) and not beats(whirl, pool.whirl(id), at, tie_break) { continue }
+      strongest = WhirlId { ring: index, side }
     }
   }
 
   strongest
+}
+
+fn can_draw_from(whirl: Whirl, at: Vec2) -> Bool {
+  (whirl.at - at).length() < reach and whirl.room() > 0
+}
+
+// Whether air at this place goes to one whirl rather than the other.
+fn beats(whirl: Whirl, other: Whirl, at: Vec2, tie_break: TieBreak) -> Bool {
+  if whirl.pull != other.pull { return whirl.pull > other.pull }
+  (distance, other_distance) = ((whirl.at - at).length(), (other.at - at).length())
+  match tie_break {
+    :nearer => distance < other_distance
+    :higher_or_nearer =>
+      distance + whirl.at.y * depth_weight < other_distance + other.at.y * depth_weight
+  }
 }
 
 fn can_catch(whirl: Whirl, bubble: Bubble, hoop: Hoop) -> Bool {
@@ -92,7 +108,7 @@ fn pass_on(edit pool: Pool, id: WhirlId, edit events: List<Event>) {
 // Whether the strongest whirl in reach, and of equals the nearest, can take this one's cargo.
 fn is_outpulled(pool: Pool, id: WhirlId) -> Bool {
   holder = pool.whirl(id)
-  rival = strongest_near(pool, holder.at, center => (center - holder.at).length()) else return false
+  rival = strongest_near(pool, holder.at, :nearer) else return false
   can_take_cargo(pool.whirl(rival), holder)
 }
 
