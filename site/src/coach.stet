@@ -1,7 +1,7 @@
 // What to tell the viewer to do next.
 import ./rules/game { Game }
 import ./rules/ring { Ring }
-import ./rules/ring_motion { is_about_to_leak }
+import ./rules/warning { does_ring_warn }
 
 // The advice to pass comes while a ring can still hold a fair cargo.
 const tiring_pull = 1900
@@ -34,9 +34,9 @@ pub fn advice(game: Game, are_dolphins_playing: Bool) -> Advice {
 }
 
 spec fn is_best_cargo_circled(rings: [Ring]) -> Bool {
-  any ring in rings {
+  any index, ring in rings {
     ring.silver() > 0
-      and is_about_to_leak(ring, rings)
+      and does_ring_warn(rings, index)
       and every other in rings { other.silver() <= ring.silver() }
   }
 }
@@ -57,7 +57,9 @@ fn advice_on_cargo(game: Game) -> Advice? {
   if carrier.silver() == 0 { return none }
 
   // Several rings may tie for the most silver.
-  is_circled =
-    rings.any(ring => ring.silver() == carrier.silver() and is_about_to_leak(ring, rings))
-  if carrier.pull() > tiring_pull and not is_circled { :follow } else { :pass }
+  for index, ring in rings {
+    if ring.silver() == carrier.silver() and does_ring_warn(rings, index) { return :pass }
+  }
+
+  if carrier.pull() > tiring_pull { :follow } else { :pass }
 }

@@ -2,8 +2,8 @@ import shading { vec2 }
 import ./rules/fixtures { down }
 import ./rules/game { flick_loaded_ring, step_game }
 import ./rules/ring { Flick }
-import ./rules/ring_motion
 import ./rules/trial { Trial }
+import ./rules/warning
 
 fn flick_down(edit game: Game, x: F32, y: F32, bubbles: Int) {
   for _ in 0..bubbles { game.blow(vec2(x, 2.5)) }
@@ -68,7 +68,7 @@ test "a trial's advice goes on once its goal is reached" {
 }
 
 fn circled(game: Game) -> List<Int> {
-  ring_motion.about_to_leak(game.pool.rings).map(whirl => whirl.cargo.units())
+  warning.whirls_that_warn(game.pool.rings).map(whirl => whirl.cargo.units())
 }
 
 test "a strong ring is to be passed if either whirl is circled, in a trial and in the open pool" {

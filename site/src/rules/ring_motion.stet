@@ -9,13 +9,10 @@ import ./hoop { Hoop }
 import ./pool { Pool, WhirlId }
 import ./ring { Ring, Side, span, turn }
 import ./spin { pull_a_step_later, spin_a_step_later, spin_of, spins, spins_a_step_later }
-import ./whirl { Whirl, meters_a_second, rise }
+import ./whirl { meters_a_second }
 
 // Each unit of cargo lifts its ring by this many meters a second.
 const lift_per_unit: F32 = 0.003
-
-// A whirl warns this many steps before it leaks.
-const steps_of_warning = 60
 
 pub fn step(edit pool: Pool, hoop: Hoop, edit events: List<Event>, current: Current = still) {
   // Each whirl fades by just its pace, and a ring goes only once it's spent.
@@ -63,7 +60,7 @@ pub fn step(edit pool: Pool, hoop: Hoop, edit events: List<Event>, current: Curr
   pool.drop_spent_rings()
 }
 
-fn velocity_of(ring: Ring, side: Side, eddies: [Eddy]) -> Vec2 {
+pub fn velocity_of(ring: Ring, side: Side, eddies: [Eddy]) -> Vec2 {
   whirl = ring.whirls[side]
 
   // The floor acts as a mirror, so a ring spreads out as it comes down on the sand.
@@ -83,42 +80,6 @@ fn within_water(at: Vec2) -> Vec2 { vec2(at.x, at.y.clamp(0, floor_depth - core_
 
 // A whirl loses half of its pull in about two seconds, unless it breaks on the surface or its ring
 // was sent away.
-fn pull_lost(pull: Size, depth: F32, is_sent_away: Bool) -> Size {
+pub fn pull_lost(pull: Size, depth: F32, is_sent_away: Bool) -> Size {
   if is_sent_away or depth < core_radius { 100 } else { 1 + pull / 200 }
-}
-
-// The loaded whirls that are leaking, or will be within a second if they go on as they're going.
-pub fn about_to_leak(rings: [Ring]) -> List<Whirl> {
-  eddies = flow.eddies_of(rings)
-  var found = List<Whirl>()
-  for ring in rings {
-    for side, whirl in ring.whirls {
-      if warns(ring, side, eddies) { found.push(whirl) }
-    }
-  }
-
-  found
-}
-
-// Whether either whirl of this ring is among those, when it's one of these `rings`.
-pub fn is_about_to_leak(ring: Ring, rings: [Ring]) -> Bool {
-  eddies = flow.eddies_of(rings)
-  warns(ring, 0, eddies) or warns(ring, 1, eddies)
-}
-
-fn warns(ring: Ring, side: Side, eddies: [Eddy]) -> Bool {
-  cargo = ring.whirls[side].cargo
-  not cargo.is_empty() and pull_ahead(ring, side, eddies) <= rise(cargo.units())
-}
-
-// This follows the whirl's depth too, since it may be about to break on the surface.
-fn pull_ahead(ring: Ring, side: Side, eddies: [Eddy]) -> Size {
-  sinking = velocity_of(ring, side, eddies).y * step_seconds
-  var pull: Size = ring.whirls[side].pull, depth = ring.whirls[side].at.y
-  for _ in 0..steps_of_warning {
-    pull = max(pull - pull_lost(pull, depth, ring.is_sent_away), 0)
-    depth += sinking
-  }
-
-  pull
 }

@@ -4,7 +4,7 @@ import graphics { RenderPass }
 import shading { Quad, Rgba, Vec2, rgb, sin }
 import ../rules/bubble { radius_of }
 import ../rules/ring { Ring }
-import ../rules/ring_motion
+import ../rules/warning
 import ./light { Light }
 
 const half_thickness: F32 = 0.05
@@ -13,7 +13,7 @@ data Circle { at: Vec2, radius: F32 }
 
 pub fn draw(edit pass: RenderPass, rings: [Ring], light: Light) {
   gap = 0.2 + sin(light.time * 14) * 0.05
-  circles = ring_motion.about_to_leak(rings)
+  circles = warning.whirls_that_warn(rings)
     .map(whirl => Circle { at: whirl.at, radius: radius_of(whirl.cargo) + gap })
   pass.draw_quads(
     gpu.Buffer.of(circles),
