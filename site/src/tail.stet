@@ -15,12 +15,13 @@ const weakest_pull = strongest_pull / 2
 const steps_to_hold = 14
 const bubbles_in_a_tap = 8
 
-// Why a press may not be meant for the pool. One that may turn out to be a pinch blows nothing
-// until it's let go, and then counts as a tap however long it was held. One that may be the second
-// half of a double click can hold or drag, but its tap blows nothing.
+// Why a press may not be meant for the pool.
 pub data Doubts { may_be_pinch: Bool = false, may_be_double_click: Bool = false }
 
 pub data Grip { anchor: Vec2, pointer: Vec2, steps: Size = 0, doubts: Doubts = Doubts {} }
+
+// What a press is so far. A hold blows while it's down, and a tap blows one puff as it's let go.
+type Gesture = drag(Flick) | hold | tap | nothing
 
 // The latest flick, and how many seconds ago it was.
 pub data Stroke { flick: Flick, age: F32 = 0 }
@@ -50,10 +51,17 @@ pub fn Grip.flick(self) -> Flick? {
   }
 }
 
-fn Grip.is_hold(self) -> Bool { @steps >= steps_to_hold and not @doubts.may_be_pinch }
+fn Grip.gesture(self) -> Gesture {
+  if @flick() is some(flick) { return :drag(flick) }
+  gesture_in_place(@steps >= steps_to_hold, @doubts.may_be_pinch, @doubts.may_be_double_click)
+}
 
-fn Grip.ends_in_puff(self) -> Bool {
-  if @steps < steps_to_hold { not @doubts.may_be_double_click } else { @doubts.may_be_pinch }
+// A pinch may begin slowly, so it mustn't blow while it's down. A double click is always quick.
+table gesture_in_place(is_long: Bool, may_be_pinch: Bool, may_be_double_click: Bool) -> Gesture {
+  true  | false | _     => :hold
+  true  | true  | _     => :tap
+  false | _     | false => :tap
+  false | _     | true  => :nothing
 }
 
 fn in_open_water(at: Vec2) -> Vec2 { vec2(at.x, at.y.clamp(0.8, floor_depth - 0.8)) }
@@ -70,10 +78,10 @@ pub fn Tail.cancel(edit self) { (@grip, @aim) = (none, none) }
 
 pub fn Tail.release(edit self, edit game: Game) {
   grip = @grip.take() else return
-  if grip.flick() is some(flick) {
-    @flick(edit game, flick)
-  } else if grip.ends_in_puff() {
-    puff(edit game, grip.anchor)
+  match grip.gesture() {
+    :drag(flick) => @flick(edit game, flick)
+    :tap => puff(edit game, grip.anchor)
+    :hold | :nothing => {}
   }
 }
 
@@ -118,6 +126,6 @@ pub fn Tail.step(edit self, edit game: Game) {
   if edit @stroke is some(stroke) { stroke.age += step_seconds }
   if edit @grip is some(grip) {
     grip.steps += 1
-    if grip.is_hold() and grip.steps % 2 == 0 and grip.flick() is none { game.blow(grip.anchor) }
+    if grip.steps % 2 == 0 and grip.gesture() is :hold { game.blow(grip.anchor) }
   }
 }
