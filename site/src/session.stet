@@ -43,7 +43,11 @@ pub fn press(event: PointerEvent) {
   if event.button != 0 { return }
   @pointer_id = event.id
   may_be_pinch = event.touch and @is_zoomed_in
-  if may_be_pinch and is_second_finger(event) { return @visit.end_press() }
+  if may_be_pinch and is_second_finger(event) {
+    if @visit.is_pressed() { @visit.drop_press_and_aim() }
+    return
+  }
+
   may_be_double_click = @closing_click is some(click) and click.may_be_doubled_by(event)
   @visit.press(in_window(event), doubts: Doubts { may_be_pinch, may_be_double_click })
 }
@@ -76,14 +80,14 @@ pub fn release(event: PointerEvent) {
 }
 
 pub fn cancel_press(event: PointerEvent) {
-  if @pointer_id == event.id { @visit.cancel_press() }
+  if @pointer_id == event.id { @visit.drop_press_and_aim() }
 }
 
 // A pointer that's let go in another tab is never reported.
-task cancel_press_when_hidden {
+task drop_press_when_hidden {
   loop {
     await Window.wait_for(["visibilitychange"])
-    @visit.end_press()
+    if @visit.is_pressed() { @visit.drop_press_and_aim() }
   }
 }
 

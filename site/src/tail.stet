@@ -74,7 +74,10 @@ pub fn Tail.drag(edit self, to: Vec2) {
   if edit @grip is some(grip) { grip.pointer = to }
 }
 
-pub fn Tail.cancel(edit self) { (@grip, @aim) = (none, none) }
+// Ends any press with no ring and no puff.
+pub fn Tail.drop_press(edit self) { @grip = none }
+
+pub fn Tail.drop_aim(edit self) { @aim = none }
 
 pub fn Tail.release(edit self, edit game: Game) {
   grip = @grip.take() else return

@@ -29,7 +29,7 @@ test "a canceled drag does nothing" {
   var tail = Tail(), game = Game(9, 1)
   tail.press(vec2(1, 2))
   tail.drag(vec2(1, 5))
-  tail.cancel()
+  tail.drop_press()
   tail.release(edit game)
   expect game.pool.rings.is_empty() and game.pool.tally.blown == 0
 }

@@ -62,6 +62,8 @@ pub fn Visit.stands_still(self) -> Bool {
   @attempt is not none and (@dialog is not none or @outcome is not none)
 }
 
+pub fn Visit.is_pressed(self) -> Bool { @world().tail.grip is not none }
+
 // Gives an input to the world that's shown, unless it stands still.
 fn Visit.play(edit self, input: fn(edit World)) {
   if @stands_still() { return }
@@ -76,12 +78,8 @@ pub fn Visit.drag(edit self, uv: Vec2) { @play((edit world) => world.drag(uv)) }
 
 pub fn Visit.release(edit self) { @play((edit world) => world.release()) }
 
-pub fn Visit.cancel_press(edit self) { @play((edit world) => world.cancel_press()) }
-
-// Cancels a press if there is one, and otherwise leaves the keyboard's aim as it is.
-pub fn Visit.end_press(edit self) {
-  if @world().tail.grip is not none { @cancel_press() }
-}
+// Ends any press with no ring and no puff, and forgets the flick that the keys had lined up.
+pub fn Visit.drop_press_and_aim(edit self) { @play((edit world) => world.drop_press_and_aim()) }
 
 pub fn Visit.obey(edit self, order: Order) { @play((edit world) => world.obey(order)) }
 
@@ -115,7 +113,7 @@ pub fn Visit.step(edit self) -> List<Event> {
 
 // A trial wouldn't hear a pointer that's let go behind the dialog, so its press ends now.
 pub fn Visit.open(edit self, dialog: Dialog) {
-  if @attempt is not none { @end_press() }
+  if @attempt is not none and @is_pressed() { @drop_press_and_aim() }
   @dialog = dialog
 }
 
@@ -127,7 +125,7 @@ pub fn Visit.begin(edit self, trial: Trial, seed: Int) {
   claim identical(@open_pool.game, old @open_pool.game)
   claim @attempt is some(world) and world.game.trial == trial and is_fresh(world)
 
-  @end_press()
+  if @is_pressed() { @drop_press_and_aim() }
   size = @world().camera.size
   @attempt = World(size.x / size.y, seed, trial: trial)
   (@attempts, @outcome, @dialog) = (@attempts + 1, none, none)

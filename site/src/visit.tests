@@ -155,7 +155,7 @@ fn give(edit visit: Visit, input: Input) {
     :press(x, y) => visit.press(vec2(F32(x), F32(y)) / 255)
     :drag(x, y) => visit.drag(vec2(F32(x), F32(y)) / 255)
     :release => visit.release()
-    :cancel => visit.end_press()
+    :cancel => visit.drop_press_and_aim()
     :blow => for _ in 0..4 { visit.obey(:blow) }
     :flick => visit.obey(:flick)
     :breathe_in => visit.breathe_in()

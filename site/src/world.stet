@@ -48,7 +48,10 @@ pub fn World.drag(edit self, uv: Vec2) { @tail.drag(framing.to_pool(@camera, uv)
 
 pub fn World.release(edit self) { @tail.release(edit @game) }
 
-pub fn World.cancel_press(edit self) { @tail.cancel() }
+pub fn World.drop_press_and_aim(edit self) {
+  @tail.drop_press()
+  @tail.drop_aim()
+}
 
 pub fn World.obey(edit self, order: Order) {
   @tail.obey(edit @game, order)
@@ -77,7 +80,7 @@ pub fn World.step(edit self) -> List<Event> {
   }
 
   if @tail.grip is not none { @pod.make_way() }
-  if @pod.is_playing() { @tail.cancel() }
+  if @pod.is_playing() { @tail.drop_aim() }
   @tail.step(edit @game)
   @pod.step(edit @game)
   events = @game.step()
