@@ -22,6 +22,8 @@ pub fn whirls_that_warn(rings: [Ring]) -> List<Whirl> {
 
 // Whether either whirl warns, in the ring at this position. The others' flow helps to carry it.
 pub fn does_ring_warn(rings: [Ring], index: Size) -> Bool {
+  proved require index < rings.size
+
   eddies = flow.eddies_of(rings)
   does_whirl_warn(rings[index], 0, eddies) or does_whirl_warn(rings[index], 1, eddies)
 }
