@@ -1,7 +1,9 @@
 import browser
 import widgets/dialog
 import ./controls
+import ./double_click
 import ./hud
+import ./pointer
 import ./results
 import ./rules/game { Game }
 import ./rules/gathering
@@ -12,6 +14,7 @@ import ./rules/ring_motion
 import ./session
 import ./visit { Visit }
 import ./world { World }
+import ./zoom
 
 // Once the page has loaded, only Start over begins a new game, other than a trial's first.
 claim never uses Pool.new except [Game.new]
@@ -50,9 +53,9 @@ claim never uses results.record except [session.record_any_result]
 view Page() {
   <main
     class="dark"
-    class.zoomed-in={session.is_zoomed_in}
+    class.zoomed-in={zoom.is_zoomed_in}
     on.keydown={controls.press_key(event)}
-    on.mount={session.note_closing_clicks(element)}
+    on.mount={double_click.note_closing_clicks(element)}
   >
     <canvas
       id="pool"
@@ -60,10 +63,10 @@ view Page() {
       role="img"
       aria-label="A slice through a dolphin's pool. Hold still to blow bubbles, and drag to flick a ring that carries them down to the hoop."
       on.mount={session.show_on(element)}
-      on.pointerdown={session.press(event)}
-      on.pointermove={session.drag(event)}
-      on.pointerup={session.release(event)}
-      on.pointercancel={session.cancel_press(event)}
+      on.pointerdown={pointer.press(event)}
+      on.pointermove={pointer.drag(event)}
+      on.pointerup={pointer.release(event)}
+      on.pointercancel={pointer.cancel(event)}
       on.contextmenu={event.prevent_default()}
     ></canvas>
     if session.has_gpu == false {

@@ -2,7 +2,7 @@
 import browser
 import gpu
 import graphics
-import shading { Vec2, vec2 }
+import shading { Vec2 }
 import ./picture { Picture }
 import ./results
 import ./rules/basin { step_seconds }
@@ -11,25 +11,11 @@ import ./sound
 import ./tail { Doubts, Order }
 import ./visit { Dialog, Visit }
 
-// A press this soon after a click, and this near it, may be the second half of a double click.
-const double_click_ms = 500.0
-const double_click_pixels = 30.0
-
-// Where in the window a click was, in pixels, and when it was carried out.
-data Click { x: F64, y: F64, ms: F64 }
-
 // A visit keeps nothing on the GPU, so a game outlasts the loss of one.
 pub var visit = first_visit()
 pub var has_gpu: Bool? = none
-pub var is_zoomed_in = false
 
 var screen: HTMLCanvasElement? = none
-
-// There's one tail, so it follows only the pointer that was pressed last.
-var pointer_id: Int? = none
-
-// The latest click on a dialog's button. Each of those closes its dialog, and uncovers the pool.
-var closing_click: Click? = none
 
 fn first_visit() -> Visit { Visit(1.6, new_seed()) }
 
@@ -39,83 +25,28 @@ pub fn show_on(canvas: HTMLCanvasElement) { @screen = canvas }
 
 // ## Input
 
-pub fn press(event: PointerEvent) {
-  if event.button != 0 { return }
-  @pointer_id = event.id
-  may_be_pinch = event.touch and @is_zoomed_in
-  if may_be_pinch and is_second_finger(event) {
-    if @visit.is_pressed() { @visit.drop_press_and_aim() }
-    return
-  }
+// `uv` runs from (0, 0) to (1, 1) across the window.
+pub fn press(uv: Vec2, doubts: Doubts) { @visit.press(uv, doubts: doubts) }
 
-  may_be_double_click = @closing_click is some(click) and click.may_be_doubled_by(event)
-  @visit.press(in_window(event), doubts: Doubts { may_be_pinch, may_be_double_click })
-}
+pub fn drag(uv: Vec2) { @visit.drag(uv) }
 
-// This hears each click before its button does. One that a key made has no count, and no place.
-pub fn note_closing_clicks(page: HTMLElement) {
-  page.on_click(event => {
-    button = event.target?.as<Element>()?.closest("dialog button")
-    if button is not none and event.detail > 0 {
-      @closing_click = Click { x: event.client_x, y: event.client_y, ms: window.performance.now() }
-    }
-  }, capture: true)
-}
+pub fn release() { @visit.release() }
 
-fn Click.may_be_doubled_by(self, later: PointerEvent) -> Bool {
-  later.time_stamp - @ms <= double_click_ms
-    and (later.client_x - @x).hypot(later.client_y - @y) <= double_click_pixels
-}
-
-fn is_second_finger(event: PointerEvent) -> Bool {
-  browser.event_of(event.handle)?.as<browser.PointerEvent>()?.is_primary == false
-}
-
-pub fn drag(event: PointerEvent) {
-  if @pointer_id == event.id { @visit.drag(in_window(event)) }
-}
-
-pub fn release(event: PointerEvent) {
-  if @pointer_id == event.id { @visit.release() }
-}
-
-pub fn cancel_press(event: PointerEvent) {
-  if @pointer_id == event.id { @visit.drop_press_and_aim() }
-}
-
-// A pointer that's let go in another tab is never reported.
-task drop_press_when_hidden {
-  loop {
-    await Window.wait_for(["visibilitychange"])
-    if @visit.is_pressed() { @visit.drop_press_and_aim() }
-  }
-}
-
-// A page may be zoomed in as it loads. Its scale needn't be 1 when all of it shows, so this goes by
-// its width, which is rounded to a pixel.
-task watch_zoom {
-  shown = window.visual_viewport else return
-  loop {
-    @is_zoomed_in = shown.width < F64(document.document_element.client_width - 1)
-    _ = await shown.next_resize()
-  }
-}
+pub fn drop_press_and_aim() { @visit.drop_press_and_aim() }
 
 pub fn obey(order: Order) { @visit.obey(order) }
 
 pub fn breathe_in() { @visit.breathe_in() }
 
-pub fn start_over() { @visit.start_over(new_seed()) }
+// ## Dialogs
 
 pub fn open(dialog: Dialog) { @visit.open(dialog) }
 
 pub fn close_dialog() { @visit.close_dialog() }
 
-fn in_window(event: PointerEvent) -> Vec2 {
-  vec2(F32(event.x / max(event.width, 1.0)), F32(event.y / max(event.height, 1.0)))
-}
+// ## Beginning and ending a game
 
-// ## Trials
+pub fn start_over() { @visit.start_over(new_seed()) }
 
 pub fn begin(trial: Trial) { @visit.begin(trial, new_seed()) }
 
