@@ -2,6 +2,7 @@ import browser
 import widgets/dialog
 import ./controls
 import ./double_click
+import ./frames
 import ./hud
 import ./pointer
 import ./results
@@ -62,14 +63,14 @@ view Page() {
       tabindex="-1"
       role="img"
       aria-label="A slice through a dolphin's pool. Hold still to blow bubbles, and drag to flick a ring that carries them down to the hoop."
-      on.mount={session.show_on(element)}
+      on.mount={frames.show_on(element)}
       on.pointerdown={pointer.press(event)}
       on.pointermove={pointer.drag(event)}
       on.pointerup={pointer.release(event)}
       on.pointercancel={pointer.cancel(event)}
       on.contextmenu={event.prevent_default()}
     ></canvas>
-    if session.has_gpu == false {
+    if frames.has_gpu == false {
       <p class="no-gpu">"This pool needs a browser that has WebGPU."</p>
     } else {
       <div class="sky">

@@ -1,27 +1,35 @@
-// The page's state. It passes input to the visit, steps it 60 times a second, and has it drawn.
-import browser
-import gpu
-import graphics
+// The page's state, which is one visit. Only this file can change it, so the pointer, the keys, the
+// buttons and the frames all go through these functions.
 import shading { Vec2 }
-import ./picture { Picture }
 import ./results
-import ./rules/basin { step_seconds }
 import ./rules/trial { Trial }
 import ./sound
 import ./tail { Doubts, Order }
 import ./visit { Dialog, Visit }
 
+// The visit begins before there's a canvas to measure, so until the first frame it takes the window
+// to be a laptop's, at 16 by 10.
+const guessed_aspect: F32 = 1.6
+
 // A visit keeps nothing on the GPU, so a game outlasts the loss of one.
 pub var visit = first_visit()
-pub var has_gpu: Bool? = none
 
-var screen: HTMLCanvasElement? = none
-
-fn first_visit() -> Visit { Visit(1.6, new_seed()) }
+fn first_visit() -> Visit { Visit(guessed_aspect, new_seed()) }
 
 fn new_seed() -> Int { Random.below(1_000_000) }
 
-pub fn show_on(canvas: HTMLCanvasElement) { @screen = canvas }
+// ## Frames
+
+// `aspect` is the window's width over its height.
+pub fn resize(aspect: F32) { @visit.resize(aspect) }
+
+// Moves on by one step, with its sounds. Returns false if the visit stands still.
+pub fn step() -> Bool {
+  if @visit.stands_still() { return false }
+  for happened in @visit.step() { sound.answer(happened) }
+  record_any_result()
+  true
+}
 
 // ## Input
 
@@ -63,54 +71,4 @@ fn record_any_result() {
   claim before results.record(played) { old @visit.outcome == played }
 
   if @visit.outcome is some(played) { results.record(played) }
-}
-
-// ## Frames
-
-// A browser may take its GPU away, as after a long sleep, and then have none for a while.
-task find_gpu {
-  loop {
-    @has_gpu = await gpu.start()
-    if @has_gpu == true {
-      await gpu.lost()
-      @has_gpu = none
-    }
-
-    await sleep(2s)
-  }
-}
-
-task play {
-  run while @has_gpu == true and @screen is some(canvas)
-
-  // Each attempt at a trial has a new picture, so that it doesn't share the open pool's dye.
-  var pool_picture = Picture(), trial_picture = Picture(), attempts = @visit.attempts
-  var last_frame = await Window.next_frame(), unspent = step_seconds / 4
-  loop {
-    now = await Window.next_frame()
-
-    // Steps are all the same length. A hidden tab gets no frames, so the gap is limited.
-    unspent = min(unspent + F32((now - last_frame) / 1000.0), 4.25 * step_seconds)
-    last_frame = now
-    @visit.resize(fit(canvas))
-    if replace(edit attempts, @visit.attempts) != @visit.attempts { trial_picture = Picture() }
-    edit picture = if @visit.attempt is none { pool_picture } else { trial_picture }
-    while unspent >= step_seconds {
-      if not @visit.stands_still() {
-        for happened in @visit.step() { sound.answer(happened) }
-        picture.step(@visit.world())
-        record_any_result()
-      }
-
-      unspent -= step_seconds
-    }
-
-    picture.draw(@visit.world(), canvas)
-  }
-}
-
-// Sizes the canvas to the window, and returns its width over its height.
-fn fit(canvas: HTMLCanvasElement) -> F32 {
-  graphics.resize_to_display(canvas, most_pixels: 3_000_000)
-  F32(max(canvas.width, 1)) / F32(max(canvas.height, 1))
 }
