@@ -1,9 +1,10 @@
 import shading { vec2 }
 import test_tabs { BrowserTab, becomes_true, css, open_tab, wait }
+import ./reading { advice, air, count_of_air, is_asking, points, scoreboard }
 import ./scene/framing
 import ./viewing {
-  advice, color, colors_below, colors_beside, confirm_start_over, flick_down, is_asking, look,
-  numbers, open_pool, point, points, start_over_button,
+  color, colors_below, colors_beside, confirm_start_over, flick_down, look, open_pool, point,
+  start_over_button,
 }
 
 with test_tabs
@@ -97,7 +98,7 @@ test "a loaded ring keeps its cargo and its dye through ten flicks elsewhere" {
   wait(700ms)
   for k in 0..10 { flick_down(tab, 7, 1.0 + F64(k) * 0.6) }
   wait(700ms)
-  expect advice(tab).starts_with("The ring has the air.") and numbers(tab, ".ledger")[2] >= 50
+  expect advice(tab).starts_with("The ring has the air.") and air(tab, :held) >= 50
   look(tab)
   expect colors_below(tab, 0, 4.7, 24).any(it => it.r > 90 and it.b > it.g + 30)
 }
@@ -112,20 +113,25 @@ test "the mother and her calf each have a dark back and a pale belly" {
   }
 }
 
+fn expect_count_to_add_up(tab: BrowserTab) {
+  (loose, held, surfaced) = (air(tab, :loose), air(tab, :held), air(tab, :surfaced))
+  expect count_of_air(tab)
+    == "{loose + held + surfaced} blown = {loose} loose + {held} in rings + {surfaced} surfaced"
+}
+
 test "a viewer who follows the advice passes a cargo through the hoop, where it turns gold" {
   set_time_limit(1200s)
   tab = open_pool()
   expect advice(tab).starts_with("The dolphins are playing.")
-  expect tab.texts(css(".scoreboard p")) == ["0 scored", "Hoop 1: 0 of 30"]
+  expect scoreboard(tab) == ["0 scored", "Hoop 1: 0 of 30"]
 
   flick_down(tab, 0, 2.4, hold: 1500ms)
   wait(1s)
   expect advice(tab).starts_with("The ring has the air.")
   wait(1500ms)
   expect advice(tab).starts_with("It's tiring!")
-  expect numbers(tab, ".ledger") is [blown, loose, held, surfaced]
-    and held >= 30
-    and blown == loose + held + surfaced
+  expect air(tab, :held) >= 30
+  expect_count_to_add_up(tab)
 
   flick_down(tab, 0, 4.3)
   expect becomes_true(5s, () => advice(tab) == "The hoop is full!")
@@ -140,7 +146,7 @@ test "a viewer who follows the advice passes a cargo through the hoop, where it 
   expect colors_below(tab, -0.85, 8.1, 15).count(it => it.is_gold()) >= 5  // The cargo.
 
   wait(2s)
-  expect numbers(tab, ".score")[0] >= 30 and tab.has_text(css(".round"), "Hoop 2: 0 of 45")
+  expect points(tab) >= 30 and tab.has_text(css(".round"), "Hoop 2: 0 of 45")
 }
 
 test "the count of air adds up all along, and still does once gold has surfaced" {
@@ -150,11 +156,10 @@ test "the count of air adds up all along, and still does once gold has surfaced"
   var has_gold_surfaced = false
   for _ in 0..90 {
     wait(1s)
-    [blown, loose, held, surfaced] = numbers(tab, ".ledger") else panic("a figure is missing")
-    expect blown == loose + held + surfaced
+    expect_count_to_add_up(tab)
 
     // There's more gold than all of the air that's still under water.
-    has_gold_surfaced = numbers(tab, ".score")[0] > loose + held
+    has_gold_surfaced = points(tab) > air(tab, :loose) + air(tab, :held)
     if has_gold_surfaced { break }
   }
 
@@ -167,11 +172,11 @@ test "the game can be won by keyboard, and started over" {
   for key in ["left", "right", "a", "d", "b", "b", "f"] { tab.press(key) }
   wait(3s)
   for key in ["down", "down", "down", "down", "f"] { tab.press(key) }
-  expect becomes_true(5s, () => numbers(tab, ".score")[0] >= 16)
+  expect becomes_true(5s, () => points(tab) >= 16)
 
   tab.click(start_over_button())
   confirm_start_over(tab)
-  expect tab.texts(css(".scoreboard p")) == ["0 scored", "Hoop 1: 0 of 30"]
+  expect scoreboard(tab) == ["0 scored", "Hoop 1: 0 of 30"]
   expect advice(tab).starts_with("Hold in the shallows")
 }
 
@@ -206,11 +211,11 @@ test "a game outlasts the loss of the GPU, and is drawn again" {
   set_time_limit(300s)
   tab = open_pool()
   wait(7s)
-  score = numbers(tab, ".score")[0]
+  score = points(tab)
   tab.lose_gpu(missing_for: 1s)
   wait(2500ms)
   look(tab)
-  expect numbers(tab, ".score")[0] >= score >= 30
+  expect points(tab) >= score >= 30
   expect color(tab, -7.6, 3.45).is_clay()
 }
 
@@ -236,28 +241,28 @@ test "on a phone, a finger blows bubbles, and nothing overlaps" {
   tab.resize(320, 600)
   tab.tap(css("canvas"))
   wait(100ms)
-  expect advice(tab).starts_with("Hold in the shallows") and numbers(tab, ".ledger")[0] >= 8
+  expect advice(tab).starts_with("Hold in the shallows") and air(tab, :blown) >= 8
 
-  (scoreboard, tools) = (tab.bounding_box(css(".scoreboard")), tab.bounding_box(css(".tools")))
-  expect scoreboard.x + scoreboard.width < tools.x and tools.x + tools.width <= 320.0
+  (score, tools) = (tab.bounding_box(css(".scoreboard")), tab.bounding_box(css(".tools")))
+  expect score.x + score.width < tools.x and tools.x + tools.width <= 320.0
 }
 
 test "a game outlasts the help, the sound and a new size of window" {
   set_time_limit(300s)
   tab = open_pool()
   wait(7s)
-  (score, blown) = (numbers(tab, ".score")[0], numbers(tab, ".ledger")[0])
+  (score, blown) = (points(tab), air(tab, :blown))
   for label in ["How to play", "Dive in", "Sound"] { tab.click(label) }
   tab.resize(320, 600)
   wait(100ms)
-  expect numbers(tab, ".score")[0] >= score >= 30 and numbers(tab, ".ledger")[0] >= blown
+  expect points(tab) >= score >= 30 and air(tab, :blown) >= blown
 }
 
 test "a game outlasts every key, each way of pressing, and a hidden tab" {
   set_time_limit(300s)
   tab = open_pool()
   wait(7s)
-  (score, blown) = (numbers(tab, ".score")[0], numbers(tab, ".ledger")[0])
+  (score, blown) = (points(tab), air(tab, :blown))
   for key in "b f left right up down a d w s space enter escape".split(' ') { tab.press(key) }
   flick_down(tab, 4, 2.4)
   tab.double_click(css("canvas"))
@@ -268,7 +273,7 @@ test "a game outlasts every key, each way of pressing, and a hidden tab" {
   wait(1m)
   tab.show()
   wait(100ms)
-  expect numbers(tab, ".score")[0] >= score >= 30 and numbers(tab, ".ledger")[0] > blown
+  expect points(tab) >= score >= 30 and air(tab, :blown) > blown
 }
 
 test "a drag still flicks its ring if the browser cancels the touch of a resting palm" {
@@ -315,9 +320,9 @@ test "a hold stops blowing when its own touch is canceled" {
 // A hold blows at least 30 units a second. The first wait lets the mother's first breath go by.
 fn is_blowing(tab: BrowserTab) -> Bool {
   wait(1s)
-  before = numbers(tab, ".ledger")[0]
+  before = air(tab, :blown)
   wait(1s)
-  numbers(tab, ".ledger")[0] - before >= 30
+  air(tab, :blown) - before >= 30
 }
 
 // ## Starting over
@@ -338,19 +343,19 @@ test "Start over asks before it wipes a score, and Space, Enter and Escape all k
   tab.click(start_over_button())
   confirm_start_over(tab)
   expect not is_asking(tab)
-  expect tab.texts(css(".scoreboard p")) == ["0 scored", "Hoop 1: 0 of 30"]
+  expect scoreboard(tab) == ["0 scored", "Hoop 1: 0 of 30"]
 }
 
 test "with no score, one click starts over, and Space doesn't do it again" {
   set_time_limit(300s)
   tab = open_pool()
   tab.press("b")
-  expect numbers(tab, ".ledger")[0] >= 8
+  expect air(tab, :blown) >= 8
   tab.click(start_over_button())
-  expect not is_asking(tab) and numbers(tab, ".ledger")[0] == 0
+  expect not is_asking(tab) and air(tab, :blown) == 0
 
   for key in ["b", "space", "enter"] { tab.press(key) }
-  expect numbers(tab, ".ledger")[0] >= 8
+  expect air(tab, :blown) >= 8
 }
 
 test "the game's keys do nothing while Start over asks, even after a click beside the question" {
@@ -358,20 +363,20 @@ test "the game's keys do nothing while Start over asks, even after a click besid
   tab = open_pool()
   expect becomes_true(10s, () => points(tab) > 0)
   tab.click(start_over_button())
-  blown = numbers(tab, ".ledger")[0]
+  blown = air(tab, :blown)
   for key in ["b", "f"] { tab.press(key) }
   tab.point_at(css("dialog"), -20.0, 20.0)
   tab.pointer_down()
   tab.pointer_up()
   for key in "b f left right up down a d w s".split(' ') { tab.press(key) }
-  expect is_asking(tab) and numbers(tab, ".ledger")[0] == blown
+  expect is_asking(tab) and air(tab, :blown) == blown
 
   // Any of those keys would have made the dolphins give way.
   tab.click("Keep playing")
   expect becomes_true(5s, () => advice(tab).starts_with("The dolphins are playing."))
-  blown_since = numbers(tab, ".ledger")[0]
+  blown_since = air(tab, :blown)
   tab.press("b")
-  expect numbers(tab, ".ledger")[0] >= blown_since + 8 and points(tab) > 0
+  expect air(tab, :blown) >= blown_since + 8 and points(tab) > 0
 }
 
 // ## Leaving the page
@@ -435,10 +440,10 @@ test "a press of any kind is over once the page has been hidden, though it's dra
   if gesture is :drag { drag_down(tab, is_touch) }
   leave_and_come_back(tab)
 
-  blown = numbers(tab, ".ledger")[0]
+  blown = air(tab, :blown)
   if gesture is :hold { drag_down(tab, is_touch) }
   if is_touch { tab.finger_up() } else { tab.pointer_up() }
-  expect numbers(tab, ".ledger")[0] == blown
+  expect air(tab, :blown) == blown
 
   // A ring would have gathered the air that the keys blew.
   wait(1s)
@@ -477,9 +482,9 @@ test "the advice is at the top, clear of the other panels and of where the air i
     view = framing.camera(F32(width) / F32(height))
     line = F64(framing.to_window(view, vec2(0, F32(depth))).y) * F64(height)
     words = tab.bounding_box(css(".advice"))
-    (scoreboard, tools) = (tab.bounding_box(css(".scoreboard")), tab.bounding_box(css(".tools")))
+    (score, tools) = (tab.bounding_box(css(".scoreboard")), tab.bounding_box(css(".tools")))
     expect words.y + words.height <= line
-    expect not (words.overlaps(scoreboard) or words.overlaps(tools) or scoreboard.overlaps(tools))
+    expect not (words.overlaps(score) or words.overlaps(tools) or score.overlaps(tools))
     expect tools.x + tools.width <= F64(width)
   }
 }

@@ -1,6 +1,7 @@
 import test_tabs { BrowserTab, becomes_true, css, wait }
+import ./reading { air, count_of_air, points, supplies }
 import ./trials { open_every_trial }
-import ./viewing { numbers, open_pool, points, start_over_button }
+import ./viewing { open_pool, start_over_button }
 
 with test_tabs
 
@@ -93,8 +94,6 @@ fn close_with(tab: BrowserTab, button: Str, is_touch: Bool = false) -> Place {
   at
 }
 
-fn breath(tab: BrowserTab) -> Int { numbers(tab, ".ledger")[1] }
-
 test "a double click on Trial 1 and a double tap on Try again leave the whole breath" {
   set_time_limit(600s)
   tab = open_pool()
@@ -103,23 +102,23 @@ test "a double click on Trial 1 and a double tap on Try again leave the whole br
   chosen = close_with(tab, "Trial 1")
   wait(100ms)
   tap_pool(tab, chosen)
-  expect breath(tab) == 100
+  expect air(tab, :breath) == 100
 
   tab.click("Finish")
   again = close_with(tab, "Try again", is_touch: true)
   wait(300ms)
   tap_pool(tab, again, is_touch: true)
-  expect breath(tab) == 100
+  expect air(tab, :breath) == 100
   wait(1s)
   tap_pool(tab, again, is_touch: true)
-  expect 84 <= breath(tab) <= 92
+  expect 84 <= air(tab, :breath) <= 92
 }
 
 // No time passes in a tap, so neither a jar nor a dolphin can add to this.
 fn does_tap_blow(tab: BrowserTab, at: Place, is_touch: Bool = false) -> Bool {
-  before = tab.texts(css(".ledger"))
+  before = count_of_air(tab)
   tap_pool(tab, at, is_touch: is_touch)
-  tab.texts(css(".ledger")) != before
+  count_of_air(tab) != before
 }
 
 test "a double click on any dialog's button blows no air, in either game" {
@@ -180,17 +179,17 @@ test "a hold, a drag and the keys work at once after a dialog's button" {
   tab.pointer_up()
 
   // From the 14th step of 60, a hold blows a unit or two in every other.
-  expect 52 <= breath(tab) <= 76
+  expect 52 <= air(tab, :breath) <= 76
 
   from = try_again(tab)
   tab.pointer_down()
   tab.point_at(css("canvas"), from.x, from.y + 60)
   tab.pointer_up()
-  expect tab.texts(css(".left")) == ["100 breath", "2 flicks left"]
+  expect supplies(tab) == ["100 breath", "2 flicks left"]
 
   _ = try_again(tab)
   tab.press("b")
-  expect 84 <= breath(tab) <= 92
+  expect 84 <= air(tab, :breath) <= 92
 }
 
 test "a tap blows at once if a key or a click beside the dialog closed it" {

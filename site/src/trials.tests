@@ -1,9 +1,13 @@
 import shading { Vec2, vec2 }
 import test_tabs { BoundingBox, BrowserTab, becomes_true, css, wait }
+import ./reading {
+  advice, air, count_of_air, expect_fresh_first_trial, full_count, is_asking, points, result,
+  scoreboard, supplies,
+}
 import ./scene/framing
 import ./viewing {
-  advice, color, colors_below, colors_beside, look, confirm_start_over, flick_down, is_asking,
-  numbers, open_pool, points, start_over_button,
+  color, colors_below, colors_beside, look, confirm_start_over, flick_down, open_pool,
+  start_over_button,
 }
 import ./world { World, play_by_pointer }
 
@@ -15,8 +19,6 @@ fn choose(tab: BrowserTab, number: Int) {
 }
 
 fn open_trials(tab: BrowserTab) -> List<Text> { tab.texts(css(".trials button:enabled")) }
-
-fn result(tab: BrowserTab) -> List<Text> { tab.texts(css("#result p")) }
 
 fn stars(tab: BrowserTab) -> Text? { tab.attribute(css("#result .stars"), "aria-label") }
 
@@ -33,13 +35,6 @@ fn deliver(tab: BrowserTab, puffs: Int) {
   }
 
   wait(3s)
-}
-
-fn scoreboard(tab: BrowserTab) -> List<Text> { tab.texts(css(".scoreboard p")) }
-
-fn expect_fresh_first_trial(tab: BrowserTab) {
-  expect scoreboard(tab) == ["0 scored", "Trial 1: goal 40", "100 breath", "3 flicks left"]
-  expect tab.texts(css(".ledger")) == ["100 = 100 breath + 0 loose + 0 in rings + 0 surfaced"]
 }
 
 test "trial 1 starts with a full breath and three flicks, and is the same a minute later" {
@@ -68,7 +63,7 @@ test "a hidden drag costs no flick, and the trial ends when the third of three r
 
   for k, left in ["2 flicks left", "1 flick left", "0 flicks left", "0 flicks left"] {
     flick_down(tab, F64(k) * 3.0 - 5.0, 3)
-    expect scoreboard(tab)[2..] == ["100 breath", left]
+    expect supplies(tab) == ["100 breath", left]
     wait(200ms)
   }
 
@@ -85,9 +80,9 @@ test "a trial stands still while the help is open, whatever keys are pressed" {
   for key in ["b", "b", "f"] { tab.press(key) }
   wait(1s)
   before = shown(tab)
-  expect numbers(tab, ".ledger") is [100, breath, loose, held, 0]
-    and held >= 16
-    and breath + loose + held == 100
+  (breath, loose, held) = (air(tab, :breath), air(tab, :loose), air(tab, :held))
+  expect count_of_air(tab) == "100 = {breath} breath + {loose} loose + {held} in rings + 0 surfaced"
+  expect held >= 16 and breath + loose + held == 100
 
   tab.click("How to play")
   for key in ["b", "f"] { tab.press(key) }
@@ -111,7 +106,7 @@ test "a breath that's blown and left to surface ends the trial with nothing" {
   wait(4s)
   tab.pointer_up()
   tab.press("b")
-  expect scoreboard(tab)[2..] == ["0 breath", "3 flicks left"]
+  expect supplies(tab) == ["0 breath", "3 flicks left"]
   expect becomes_true(10s, () => tab.is_visible("Trial 1 is over"))
   expect result(tab) == ["0 scored in 0 flicks", "No best yet"] and stars(tab) == "0 of 3 stars"
   expect offers(tab) == ["Try again", "Open pool"] and tab.count(css(".advice")) == 0
@@ -153,7 +148,7 @@ test "the open pool waits while a trial is played, started over and finished" {
   flick_down(tab, 4, 2.4, hold: 1s)
   wait(1s)
   left = shown(tab)
-  expect numbers(tab, ".ledger")[2] >= 20
+  expect air(tab, :held) >= 20
 
   choose(tab, 1)
   deliver(tab, 2)
@@ -189,7 +184,7 @@ test "all five trials can be won in turn by pointer alone, in a wide window and 
   for trial in Trial.all {
     point_in(tab, width, height, trial.spot())
     tab.pointer_down()
-    expect becomes_true(4s, () => scoreboard(tab)[2] == "0 breath")
+    expect becomes_true(4s, () => supplies(tab).has("0 breath"))
     tab.pointer_up()
 
     // The page doesn't say where its rings are, so a rehearsal does. That's only roughly right, so
@@ -346,15 +341,13 @@ test "two tabs that end a trial at the same moment both keep the better result" 
 
 // ## Breathing in
 
-fn count_of_air(tab: BrowserTab) -> List<Text> { tab.texts(css(".ledger")) }
-
 test "a whole breath can be taken back by the key I, and the trial goes on" {
   set_time_limit(600s)
   tab = open_pool()
   choose(tab, 1)
   for _ in 0..13 { tab.press("b") }
   wait(500ms)
-  expect count_of_air(tab) == ["100 = 0 breath + 100 loose + 0 in rings + 0 surfaced"]
+  expect count_of_air(tab) == "100 = 0 breath + 100 loose + 0 in rings + 0 surfaced"
   tab.press("i")
   expect_fresh_first_trial(tab)
 
@@ -370,7 +363,7 @@ test "the key I does nothing behind the help or a result, and a result has no ad
   choose(tab, 1)
   tab.press("b")
   before = count_of_air(tab)
-  expect numbers(tab, ".ledger")[2] >= 8
+  expect air(tab, :loose) >= 8
 
   tab.click("How to play")
   expect tab.has_text(css("dialog"), "press “Breathe in” or the key I")
@@ -393,7 +386,7 @@ test "the open pool has no Breathe in, and the key I takes no air from it" {
   tab = open_pool()
   tab.press("b")
   before = count_of_air(tab)
-  expect numbers(tab, ".ledger")[1] >= 8 and not tab.is_visible("Breathe in")
+  expect air(tab, :loose) >= 8 and not tab.is_visible("Breathe in")
   tab.press("i")
   expect count_of_air(tab) == before
 
@@ -428,10 +421,10 @@ test "Breathe in covers nothing that matters, and a press on it blows no bubble"
 
     for is_finger in [false, true] {
       tab.press("b")
-      expect scoreboard(tab)[2] != "100 breath"
+      expect air(tab, :breath) < 100
       if is_finger { tab.tap("Breathe in") } else { tab.click("Breathe in") }
       wait(400ms)
-      expect count_of_air(tab) == ["100 = 100 breath + 0 loose + 0 in rings + 0 surfaced"]
+      expect count_of_air(tab) == full_count
     }
 
     for label in ["Finish", "Open pool"] { tab.click(label) }
@@ -443,15 +436,13 @@ test "a drag that's let go over Breathe in flicks its ring, and takes no air bac
   tab = open_pool()
   choose(tab, 1)
   tab.press("b")
-  breath = scoreboard(tab)[2]
+  breath = air(tab, :breath)
   viewing.point(tab, 4, 3)
   tab.pointer_down()
   tab.point_at("Breathe in", 20.0, 10.0)
   tab.pointer_up()
-  expect scoreboard(tab)[2..] == [breath, "2 flicks left"]
+  expect supplies(tab) == ["{breath} breath", "2 flicks left"]
 }
-
-const full_count = "100 = 100 breath + 0 loose + 0 in rings + 0 surfaced"
 
 fn first_trial_on_a_phone() -> BrowserTab {
   tab = open_pool()
@@ -465,12 +456,12 @@ test "a second finger on Breathe in takes a hold's air back, and the hold goes o
   tab = first_trial_on_a_phone()
   tab.finger_down(css("canvas"), 195.0, 420.0)
   wait(1s)
-  expect numbers(tab, ".ledger")[2] >= 24
+  expect air(tab, :loose) >= 24
   tab.finger_down("Breathe in", 20.0, 10.0, finger: 2)
   tab.finger_up(finger: 2)
-  expect count_of_air(tab) == [full_count]
+  expect count_of_air(tab) == full_count
   wait(500ms)
-  expect numbers(tab, ".ledger")[2] >= 14
+  expect air(tab, :loose) >= 14
 }
 
 type Touch = hold | drag | lift | button_down | button_up
@@ -498,14 +489,13 @@ test "a tap on Breathe in and a drag each do just their own job, however they ov
       for index, touch in touches {
         perform(tab, touch)
         done = touches[..=index]
-        expect (count_of_air(tab) == [full_count]) == done.has(:button_up)
-        expect scoreboard(tab)[3]
-          == (if done.has(:lift) { "2 flicks left" } else { "3 flicks left" })
+        expect (count_of_air(tab) == full_count) == done.has(:button_up)
+        expect supplies(tab).has(if done.has(:lift) { "2 flicks left" } else { "3 flicks left" })
       }
 
       // Only a ring from where the drag began would gather air from the spot.
       tab.press("b")
-      expect becomes_true(1s, () => numbers(tab, ".ledger")[3] > 0)
+      expect becomes_true(1s, () => air(tab, :held) > 0)
     }
   }
 }
@@ -515,11 +505,11 @@ test "a hold goes on through a press on Breathe in that began before it" {
   tab = first_trial_on_a_phone()
   for touch in [Touch.button_down, :hold] { perform(tab, touch) }
   wait(1s)
-  expect numbers(tab, ".ledger")[2] >= 24
+  expect air(tab, :loose) >= 24
   perform(tab, :button_up)
-  expect count_of_air(tab) == [full_count]
+  expect count_of_air(tab) == full_count
   wait(500ms)
-  expect numbers(tab, ".ledger")[2] >= 14
+  expect air(tab, :loose) >= 14
 }
 
 test "the mouse and the keyboard still press Breathe in after a second finger has" {
@@ -527,9 +517,9 @@ test "the mouse and the keyboard still press Breathe in after a second finger ha
   tab = first_trial_on_a_phone()
   for is_key in [false, true] {
     for touch in [Touch.hold, :button_down, :button_up, :lift] { perform(tab, touch) }
-    expect count_of_air(tab) != [full_count]
+    expect count_of_air(tab) != full_count
     if is_key { tab.press_in("Breathe in", "space") } else { tab.click("Breathe in") }
-    expect count_of_air(tab) == [full_count]
+    expect count_of_air(tab) == full_count
   }
 }
 
@@ -543,7 +533,7 @@ test "a finger that slides off Breathe in, or whose touch is canceled, takes no 
   perform(tab, :button_up)
   perform(tab, :button_down)
   tab.cancel_touch()
-  expect count_of_air(tab) == before and before != [full_count]
+  expect count_of_air(tab) == before and before != full_count
 }
 
 // ## The picture
@@ -650,11 +640,11 @@ test "a cargo is circled in red before it leaks, in the open pool and in a trial
   flick_down(tab, x, 2.4, hold: 1500ms)
   wait(1600ms)
   expect not is_warning(tab, x)
-  held = numbers(tab, ".ledger").reversed()[1]
+  held = air(tab, :held)
 
   // The two whirls share the air unevenly, and the fuller starts to leak after some 3.1 seconds.
   wait(1200ms)
-  expect is_warning(tab, x) and numbers(tab, ".ledger").reversed()[1] >= held >= 40
+  expect is_warning(tab, x) and air(tab, :held) >= held >= 40
 }
 
 test "the page advises the pass as soon as a strong ring's cargo is circled" {

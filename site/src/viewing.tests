@@ -72,17 +72,6 @@ pub fn flick_down(tab: BrowserTab, x: F64, y: F64, hold: Duration = 0s) {
   tab.pointer_up()
 }
 
-pub fn advice(tab: BrowserTab) -> Text { tab.texts(css(".advice")).join("") }
-
-// The whole numbers in an element's text.
-pub fn numbers(tab: BrowserTab, selector: Str) -> List<Int> {
-  tab.texts(css(selector)).join("").split(' ').list().filter_map(word => word.to_int())
-}
-
 pub fn start_over_button() -> Text { css(".tools [aria-label='Start over']") }
 
 pub fn confirm_start_over(tab: BrowserTab) { tab.click(css("dialog button", text: "Start over")) }
-
-pub fn is_asking(tab: BrowserTab) -> Bool { tab.is_visible("Keep playing") }
-
-pub fn points(tab: BrowserTab) -> Int { numbers(tab, ".score")[0] }
