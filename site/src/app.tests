@@ -1,11 +1,8 @@
-import shading { vec2 }
 import test_tabs { BrowserTab, becomes_true, css, open_tab, wait }
+import ./playing { choose, confirm_start_over, flick_down, open_pool, point, start_over_button }
 import ./reading { advice, air, count_of_air, is_asking, points, scoreboard }
-import ./scene/framing
-import ./viewing {
-  color, colors_below, colors_beside, confirm_start_over, flick_down, look, open_pool, point,
-  start_over_button,
-}
+import ./screens { Screen }
+import ./viewing { color, colors_below, colors_beside, look }
 
 with test_tabs
 
@@ -469,9 +466,7 @@ test "the keyboard's aim outlasts a hidden page" {
 test "the advice is at the top, clear of the other panels and of where the air is blown" {
   set_time_limit(600s)
   tab = open_pool()
-  if each(false, true) {
-    for label in ["Trials", "Trial 1"] { tab.click(label) }
-  }
+  if each(false, true) { choose(tab, 1) }
 
   // Each window comes with the depth in meters that the advice stays above.
   for (width, height, depth) in [
@@ -479,8 +474,7 @@ test "the advice is at the top, clear of the other panels and of where the air i
     (600, 800, 0.5), (440, 440, 3.0),
   ] {
     tab.resize(width, height)
-    view = framing.camera(F32(width) / F32(height))
-    line = F64(framing.to_window(view, vec2(0, F32(depth))).y) * F64(height)
+    line = Screen { width, height }.pixel(0, depth).y
     words = tab.bounding_box(css(".advice"))
     (score, tools) = (tab.bounding_box(css(".scoreboard")), tab.bounding_box(css(".tools")))
     expect words.y + words.height <= line

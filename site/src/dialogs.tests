@@ -1,7 +1,7 @@
 import test_tabs { BrowserTab, becomes_true, css, wait }
+import ./playing { choose, open_every_trial, open_pool, start_over_button }
 import ./reading { air, count_of_air, points, supplies }
-import ./trials { open_every_trial }
-import ./viewing { open_pool, start_over_button }
+import ./screens { Pixel, phone }
 
 with test_tabs
 
@@ -68,15 +68,12 @@ test "every dialog opens at its top, by pointer or by keyboard, wherever it was 
 
 // ## The second half of a double click
 
-// A place in the window, in pixels.
-data Place { x: F64, y: F64 }
-
-fn middle_of(tab: BrowserTab, target: Str) -> Place {
+fn middle_of(tab: BrowserTab, target: Str) -> Pixel {
   box = tab.bounding_box(target)
-  Place { x: box.x + box.width / 2, y: box.y + box.height / 2 }
+  Pixel { x: box.x + box.width / 2, y: box.y + box.height / 2 }
 }
 
-fn tap_pool(tab: BrowserTab, at: Place, is_touch: Bool = false) {
+fn tap_pool(tab: BrowserTab, at: Pixel, is_touch: Bool = false) {
   if is_touch {
     tab.finger_down(css("canvas"), at.x, at.y)
     tab.finger_up()
@@ -88,7 +85,7 @@ fn tap_pool(tab: BrowserTab, at: Place, is_touch: Bool = false) {
 }
 
 // Returns where the button was.
-fn close_with(tab: BrowserTab, button: Str, is_touch: Bool = false) -> Place {
+fn close_with(tab: BrowserTab, button: Str, is_touch: Bool = false) -> Pixel {
   at = middle_of(tab, button)
   if is_touch { tab.tap(button) } else { tab.click(button) }
   at
@@ -96,8 +93,7 @@ fn close_with(tab: BrowserTab, button: Str, is_touch: Bool = false) -> Place {
 
 test "a double click on Trial 1 and a double tap on Try again leave the whole breath" {
   set_time_limit(600s)
-  tab = open_pool()
-  tab.resize(390, 844)
+  tab = open_pool(screen: phone)
   tab.click("Trials")
   chosen = close_with(tab, "Trial 1")
   wait(100ms)
@@ -115,7 +111,7 @@ test "a double click on Trial 1 and a double tap on Try again leave the whole br
 }
 
 // No time passes in a tap, so neither a jar nor a dolphin can add to this.
-fn does_tap_blow(tab: BrowserTab, at: Place, is_touch: Bool = false) -> Bool {
+fn does_tap_blow(tab: BrowserTab, at: Pixel, is_touch: Bool = false) -> Bool {
   before = count_of_air(tab)
   tap_pool(tab, at, is_touch: is_touch)
   count_of_air(tab) != before
@@ -124,8 +120,7 @@ fn does_tap_blow(tab: BrowserTab, at: Place, is_touch: Bool = false) -> Bool {
 test "a double click on any dialog's button blows no air, in either game" {
   set_time_limit(900s)
   is_touch = each(false, true)
-  tab = open_pool()
-  tab.resize(390, 844)
+  tab = open_pool(screen: phone)
   open_every_trial(tab)
   expect becomes_true(10s, () => points(tab) > 0)
   for (kind, label) in [
@@ -142,20 +137,15 @@ test "a double click on any dialog's button blows no air, in either game" {
   }
 }
 
-fn in_first_trial() -> BrowserTab {
-  tab = open_pool()
-  for label in ["Trials", "Trial 1"] { tab.click(label) }
-  tab
-}
-
-fn try_again(tab: BrowserTab) -> Place {
+fn try_again(tab: BrowserTab) -> Pixel {
   tab.click("Finish")
   close_with(tab, "Try again")
 }
 
 test "only taps within 30 pixels and half a second of that click blow nothing, however many" {
   set_time_limit(600s)
-  tab = in_first_trial()
+  tab = open_pool()
+  choose(tab, 1)
   for (right, down, pause, blows) in [
     (28.0, 0.0, 0ms, false), (-20.0, 20.0, 480ms, false), (0.0, -28.0, 250ms, false),
     (32.0, 0.0, 0ms, true), (-23.0, -23.0, 0ms, true), (100.0, 0.0, 0ms, true),
@@ -164,14 +154,15 @@ test "only taps within 30 pixels and half a second of that click blow nothing, h
     at = try_again(tab)
     wait(pause)
     for _ in 0..2 {
-      expect does_tap_blow(tab, Place { x: at.x + right, y: at.y + down }) == blows
+      expect does_tap_blow(tab, Pixel { x: at.x + right, y: at.y + down }) == blows
     }
   }
 }
 
 test "a hold, a drag and the keys work at once after a dialog's button" {
   set_time_limit(600s)
-  tab = in_first_trial()
+  tab = open_pool()
+  choose(tab, 1)
   _ = try_again(tab)
   wait(200ms)
   tab.pointer_down()
@@ -194,17 +185,18 @@ test "a hold, a drag and the keys work at once after a dialog's button" {
 
 test "a tap blows at once if a key or a click beside the dialog closed it" {
   set_time_limit(600s)
-  tab = in_first_trial()
+  tab = open_pool()
+  choose(tab, 1)
   wait(1s)
   tab.click("Finish")
   button = middle_of(tab, "Try again")
   tab.press("enter")
-  expect does_tap_blow(tab, button) and does_tap_blow(tab, Place { x: 2, y: 2 })
+  expect does_tap_blow(tab, button) and does_tap_blow(tab, Pixel { x: 2, y: 2 })
 
   tab.click("How to play")
   frame = tab.bounding_box(css("dialog"))
   tab.point_at(css("dialog"), -10.0, 150.0)
   tab.pointer_down()
   tab.pointer_up()
-  expect does_tap_blow(tab, Place { x: frame.x - 10, y: frame.y + 150 })
+  expect does_tap_blow(tab, Pixel { x: frame.x - 10, y: frame.y + 150 })
 }

@@ -1,22 +1,18 @@
-import shading { Vec2, vec2 }
-import test_tabs { BoundingBox, BrowserTab, becomes_true, css, wait }
+import shading { vec2 }
+import test_tabs { BrowserTab, becomes_true, css, wait }
+import ./playing {
+  choose, confirm_start_over, flick_down, open_every_trial, open_pool, point, save_elsewhere,
+  start_over_button,
+}
 import ./reading {
   advice, air, count_of_air, expect_fresh_first_trial, full_count, is_asking, points, result,
   scoreboard, supplies,
 }
-import ./scene/framing
-import ./viewing {
-  color, colors_below, colors_beside, look, confirm_start_over, flick_down, open_pool,
-  start_over_button,
-}
+import ./screens { laptop, phone, phone_on_its_side }
+import ./viewing { color, colors_below, colors_beside, look }
 import ./world { World, play_by_pointer }
 
 with test_tabs
-
-fn choose(tab: BrowserTab, number: Int) {
-  tab.click("Trials")
-  tab.click("Trial {number}")
-}
 
 fn open_trials(tab: BrowserTab) -> List<Text> { tab.texts(css(".trials button:enabled")) }
 
@@ -52,9 +48,9 @@ test "a hidden drag costs no flick, and the trial ends when the third of three r
   set_time_limit(300s)
   tab = open_pool()
   choose(tab, 1)
-  viewing.point(tab, 4, 2.4)
+  point(tab, 4, 2.4)
   tab.pointer_down()
-  viewing.point(tab, 4, 4.4)
+  point(tab, 4, 4.4)
   tab.hide()
   wait(1s)
   tab.show()
@@ -101,7 +97,7 @@ test "a breath that's blown and left to surface ends the trial with nothing" {
   tab.click("Trial 1")
   expect tab.is_visible("Finish") and not tab.is_visible("Trials")
 
-  viewing.point(tab, -3, 2)
+  point(tab, -3, 2)
   tab.pointer_down()
   wait(4s)
   tab.pointer_up()
@@ -169,20 +165,14 @@ test "the open pool waits while a trial is played, started over and finished" {
   expect shown(tab) == left
 }
 
-fn point_in(tab: BrowserTab, width: Int, height: Int, at: Vec2) {
-  uv = framing.to_window(framing.camera(F32(width) / F32(height)), at)
-  tab.point_at(css("canvas"), F64(uv.x) * F64(width), F64(uv.y) * F64(height))
-}
-
 test "all five trials can be won in turn by pointer alone, in a wide window and on a phone" {
   set_time_limit(1200s)
-  (width, height) = each((960, 600), (390, 844))
-  tab = open_pool()
-  tab.resize(width, height)
+  screen = each(laptop, phone)
+  tab = open_pool(screen: screen)
   tab.set_frame_rate(30)
   choose(tab, 1)
   for trial in Trial.all {
-    point_in(tab, width, height, trial.spot())
+    point(tab, F64(trial.spot_x), 2.5, screen: screen)
     tab.pointer_down()
     expect becomes_true(4s, () => supplies(tab).has("0 breath"))
     tab.pointer_up()
@@ -194,9 +184,9 @@ test "all five trials can be won in turn by pointer alone, in a wide window and 
     for start in play_by_pointer(edit rehearsal, trial, target) {
       // The whole breath may have scored with a flick to spare.
       if points(tab) == 100 { break }
-      point_in(tab, width, height, start)
+      point(tab, F64(start.x), F64(start.y), screen: screen)
       tab.pointer_down()
-      point_in(tab, width, height, target)
+      point(tab, F64(target.x), F64(target.y), screen: screen)
       tab.pointer_up()
       wait(1333ms)
     }
@@ -221,11 +211,6 @@ fn reload(tab: BrowserTab) {
   tab.reload()
   tab.set_gpu_drawing(false)
   wait(100ms)
-}
-
-fn save_elsewhere(tab: BrowserTab, score: Int, flicks: Int, trial: Trial = :first) {
-  text = "\{\"trial\":\"{trial.name}\",\"score\":{score},\"flicks\":{flicks}}"
-  tab.store_file("bests/{trial.number()}-{score}-{flicks}", text.bytes)
 }
 
 test "a best outlasts a reload, with its stars and the trial that it opened" {
@@ -396,26 +381,18 @@ test "the open pool has no Breathe in, and the key I takes no air from it" {
   expect not tab.is_visible("Breathe in")
 }
 
-// Where a rectangle of the pool is in a window of this size.
-fn box_around(width: Int, height: Int, center: Vec2, half_size: Vec2) -> BoundingBox {
-  camera = framing.camera(F32(width) / F32(height))
-  corner = (center - half_size - camera.top_left) * (F32(height) / camera.size.y)
-  size = half_size * (2 * F32(height) / camera.size.y)
-  BoundingBox { x: F64(corner.x), y: F64(corner.y), width: F64(size.x), height: F64(size.y) }
-}
-
 test "Breathe in covers nothing that matters, and a press on it blows no bubble" {
   set_time_limit(600s)
-  (width, height) = each((960, 600), (390, 844), (844, 390))
-  tab = open_pool()
-  tab.resize(width, height)
+  screen = each(laptop, phone, phone_on_its_side)
+  tab = open_pool(screen: screen)
   open_every_trial(tab)
   for trial in Trial.all {
     choose(tab, trial.number())
     button = tab.bounding_box(css(".breathe"))
-    expect 0 < button.x < F64(width) - button.width and 0 < button.y < F64(height) - button.height
-    spot = box_around(width, height, trial.spot(), vec2(0.7, 0.7))
-    hoop = box_around(width, height, trial.hoop().at, vec2(trial.width / 2 + 0.2, 0.6))
+    expect 0 < button.x < F64(screen.width) - button.width
+    expect 0 < button.y < F64(screen.height) - button.height
+    spot = screen.box_around(F64(trial.spot_x), 2.5, 0.7, 0.7)
+    hoop = screen.box_around(F64(trial.hoop_x), F64(trial.depth), F64(trial.width) / 2 + 0.2, 0.6)
     panels = tab.bounding_boxes(css(".scoreboard, .advice, .tools, .ledger"))
     expect panels.size == 4 and not (panels + [spot, hoop]).any(other => button.overlaps(other))
 
@@ -437,23 +414,17 @@ test "a drag that's let go over Breathe in flicks its ring, and takes no air bac
   choose(tab, 1)
   tab.press("b")
   breath = air(tab, :breath)
-  viewing.point(tab, 4, 3)
+  point(tab, 4, 3)
   tab.pointer_down()
   tab.point_at("Breathe in", 20.0, 10.0)
   tab.pointer_up()
   expect supplies(tab) == ["{breath} breath", "2 flicks left"]
 }
 
-fn first_trial_on_a_phone() -> BrowserTab {
-  tab = open_pool()
-  tab.resize(390, 844)
-  choose(tab, 1)
-  tab
-}
-
 test "a second finger on Breathe in takes a hold's air back, and the hold goes on" {
   set_time_limit(600s)
-  tab = first_trial_on_a_phone()
+  tab = open_pool(screen: phone)
+  choose(tab, 1)
   tab.finger_down(css("canvas"), 195.0, 420.0)
   wait(1s)
   expect air(tab, :loose) >= 24
@@ -478,7 +449,8 @@ fn perform(tab: BrowserTab, touch: Touch) {
 
 test "a tap on Breathe in and a drag each do just their own job, however they overlap" {
   set_time_limit(900s)
-  tab = first_trial_on_a_phone()
+  tab = open_pool(screen: phone)
+  choose(tab, 1)
   for down in 0..=3 {
     for up in down..=3 {
       var touches: List<Touch> = [:hold, :drag, :lift]
@@ -502,7 +474,8 @@ test "a tap on Breathe in and a drag each do just their own job, however they ov
 
 test "a hold goes on through a press on Breathe in that began before it" {
   set_time_limit(600s)
-  tab = first_trial_on_a_phone()
+  tab = open_pool(screen: phone)
+  choose(tab, 1)
   for touch in [Touch.button_down, :hold] { perform(tab, touch) }
   wait(1s)
   expect air(tab, :loose) >= 24
@@ -514,7 +487,8 @@ test "a hold goes on through a press on Breathe in that began before it" {
 
 test "the mouse and the keyboard still press Breathe in after a second finger has" {
   set_time_limit(600s)
-  tab = first_trial_on_a_phone()
+  tab = open_pool(screen: phone)
+  choose(tab, 1)
   for is_key in [false, true] {
     for touch in [Touch.hold, :button_down, :button_up, :lift] { perform(tab, touch) }
     expect count_of_air(tab) != full_count
@@ -525,7 +499,8 @@ test "the mouse and the keyboard still press Breathe in after a second finger ha
 
 test "a finger that slides off Breathe in, or whose touch is canceled, takes no air back" {
   set_time_limit(600s)
-  tab = first_trial_on_a_phone()
+  tab = open_pool(screen: phone)
+  choose(tab, 1)
   tab.press("b")
   before = count_of_air(tab)
   perform(tab, :button_down)
@@ -537,10 +512,6 @@ test "a finger that slides off Breathe in, or whose touch is canceled, takes no 
 }
 
 // ## The picture
-
-pub fn open_every_trial(tab: BrowserTab) {
-  for trial in Trial.all { save_elsewhere(tab, trial.goal, 3, trial: trial) }
-}
 
 // How much green the water has, along two meters at this depth.
 fn green_at(tab: BrowserTab, depth: F64) -> Int {
