@@ -14,6 +14,9 @@ pub fn is_asking(tab: BrowserTab) -> Bool { tab.is_visible("Keep playing") }
 
 pub fn result(tab: BrowserTab) -> List<Text> { tab.texts(css("#result p")) }
 
+// The buttons that can be pressed in the list of trials.
+pub fn open_trials(tab: BrowserTab) -> List<Text> { tab.texts(css(".trials button:enabled")) }
+
 // ## The count of air
 
 pub const full_count = "100 = 100 breath + 0 loose + 0 in rings + 0 surfaced"

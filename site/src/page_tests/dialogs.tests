@@ -1,9 +1,20 @@
+// How dialogs open and close.
 import test_tabs { BrowserTab, becomes_true, css, wait }
-import ./playing { choose, open_every_trial, open_pool, start_over_button }
-import ./reading { air, count_of_air, points, supplies }
-import ./screens { Pixel, phone }
+import ./helpers/playing { choose, open_every_trial, open_pool, start_over_button }
+import ./helpers/reading { air, count_of_air, points, supplies }
+import ./helpers/screens { Pixel, phone }
 
 with test_tabs
+
+test "the help opens and closes" {
+  set_time_limit(300s)
+  tab = open_pool()
+  tab.click("How to play")
+  tab.click("Playing by keyboard")
+  expect tab.is_visible("Flick a ring")
+  tab.click("Dive in")
+  expect not tab.is_visible("Flick a ring")
+}
 
 // ## Opening at the top
 

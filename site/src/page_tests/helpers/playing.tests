@@ -1,6 +1,6 @@
 // Helpers for page tests, which open the page and play it.
 import test_tabs { BrowserTab, css, open_blank_tab, wait }
-import ./rules/trial { Trial }
+import ../../rules/trial { Trial }
 import ./screens { Screen, small_screen }
 
 // Drawing in software is slow, so it's off until a test calls `look`.
@@ -44,6 +44,25 @@ pub fn flick_down(tab: BrowserTab, x: F64, y: F64, hold: Duration = 0s) {
   wait(hold)
   point(tab, x, y + 2.0)
   tab.pointer_up()
+}
+
+// Takes this many puffs down through a hoop in the middle, with three flicks and by keyboard alone.
+pub fn deliver(tab: BrowserTab, puffs: Int) {
+  for _ in 0..puffs { tab.press("b") }
+  for key in ["up", "f"] { tab.press(key) }
+  for downs in [3, 3] {
+    wait(1400ms)
+    for _ in 0..downs { tab.press("down") }
+    tab.press("f")
+  }
+
+  wait(3s)
+}
+
+pub fn leave_and_come_back(tab: BrowserTab) {
+  tab.hide()
+  wait(1s)
+  tab.show()
 }
 
 pub fn start_over_button() -> Text { css(".tools [aria-label='Start over']") }
