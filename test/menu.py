@@ -8,10 +8,9 @@ import re
 import shutil
 import subprocess
 import tempfile
-import threading
-from functools import partial
-from http.server import SimpleHTTPRequestHandler, ThreadingHTTPServer
 from pathlib import Path
+
+import chromium
 
 # dispatchEvent returns true if the browser would go on to open its menu.
 PROBE = """
@@ -24,27 +23,14 @@ const timer = setInterval(() => {
 }, 10);
 """
 
-chromium = os.environ.get("CHROME_PATH") or os.environ.get("CHROME") or shutil.which("chromium")
-if not chromium:
-    Path(os.environ["SKIP_FILE"]).write_text("there's no Chromium")
-    raise SystemExit
-
-# Chromium keeps its sandbox, unless this machine has turned that off for Stet's own tests.
-sandbox = ["--no-sandbox"] if os.environ.get("STET_NO_BROWSER_SANDBOX") == "1" else []
-
-with tempfile.TemporaryDirectory(ignore_cleanup_errors=True) as folder:
+with chromium.command() as command, tempfile.TemporaryDirectory() as folder:
     site = shutil.copytree(os.environ["SITE"], Path(folder, "site"))
     (site / "probe.js").write_text(PROBE)
     index = site / "index.html"
     index.write_text(index.read_text().replace("</head>", '<script src="/probe.js"></script></head>'))
 
-    handler = partial(SimpleHTTPRequestHandler, directory=site)
-    server = ThreadingHTTPServer(("127.0.0.1", 0), handler)
-    threading.Thread(target=server.serve_forever, daemon=True).start()
     page = subprocess.run(
-        [chromium, "--headless", *sandbox, "--disable-background-networking",
-         f"--user-data-dir={folder}/profile", "--virtual-time-budget=3000", "--dump-dom",
-         f"http://127.0.0.1:{server.server_port}/"],
+        [*command, "--virtual-time-budget=3000", "--dump-dom", chromium.serve(site)],
         capture_output=True, text=True, timeout=120, check=True,
     ).stdout
 

@@ -3,84 +3,19 @@
 
 A page test's zoom ends when its fingers lift, so this drives Chromium itself.
 """
-import json
-import os
-import shutil
-import subprocess
-import tempfile
-import threading
-import time
-from functools import partial
-from http.server import SimpleHTTPRequestHandler, ThreadingHTTPServer
-from pathlib import Path
-
-# Drawing in software is slow, and nothing here looks at the picture.
-SKIP_DRAWING = """
-GPURenderPassEncoder.prototype.draw = GPURenderPassEncoder.prototype.drawIndexed = () => {};
-"""
+import chromium
 
 # A hold starts to blow after 14 steps.
 FRAMES_TO_HOLD = 18
 
 
-class Phone:
+class Phone(chromium.Tab):
     """A tab with a touch screen. Places are in its pixels, whatever the zoom."""
 
-    def __init__(self, chromium, profile, address):
-        # Chromium keeps its sandbox, unless this machine has turned that off for Stet's own tests.
-        sandbox = ["--no-sandbox"] if os.environ.get("STET_NO_BROWSER_SANDBOX") == "1" else []
-
-        # It reads commands from descriptor 3, and answers on 4.
-        self.process = subprocess.Popen(
-            ["sh", "-c", 'exec "$@" 3<&0 4>&1 >/dev/null 2>&1', "sh", chromium, "--headless",
-             *sandbox, "--disable-background-networking", f"--user-data-dir={profile}",
-             "--remote-debugging-pipe", "--enable-unsafe-webgpu", "--enable-unsafe-swiftshader",
-             "--use-webgpu-adapter=swiftshader", "--use-angle=swiftshader",
-             "--enable-features=Vulkan", "--use-vulkan=swiftshader"],
-            stdin=subprocess.PIPE, stdout=subprocess.PIPE,
-        )
-        self.calls, self.session = 0, {}
-        tab = self.call("Target.createTarget", url="about:blank")
-        self.session = self.call("Target.attachToTarget", **tab, flatten=True)
+    def open_pool(self):
         self.resize(390, 844)
         self.call("Emulation.setTouchEmulationEnabled", enabled=True, maxTouchPoints=5)
-        self.call("Page.enable")
-        self.call("Page.addScriptToEvaluateOnNewDocument", source=SKIP_DRAWING)
-        self.call("Page.navigate", url=address)
-
-    def close(self):
-        self.session = {}
-        self.call("Browser.close")
-        self.process.wait()
-
-    def call(self, method, **params):
-        self.calls += 1
-        command = {"id": self.calls, "method": method, "params": params, **self.session}
-        self.process.stdin.write(json.dumps(command).encode() + b"\0")
-        self.process.stdin.flush()
-        while True:
-            reply = json.loads(b"".join(iter(lambda: self.process.stdout.read(1) or b"\0", b"\0")))
-            if reply.get("id") == self.calls:
-                assert "error" not in reply, reply
-                return reply["result"]
-
-    def ask(self, expression):
-        reply = self.call("Runtime.evaluate",
-                          expression=expression, returnByValue=True, awaitPromise=True)
-        assert "exceptionDetails" not in reply, reply
-        return reply["result"].get("value")
-
-    def wait_for(self, expression):
-        deadline = time.monotonic() + 60
-        while not (value := self.ask(expression)):
-            assert time.monotonic() < deadline, f"never true: {expression}"
-            time.sleep(0.05)
-        return value
-
-    # The game steps at least once in a frame, however busy this machine is.
-    def wait_frames(self, count):
-        self.ask(f"(async () => {{ for (let k = 0; k < {count}; k++) "
-                 "await new Promise(requestAnimationFrame) })()")
+        super().open_pool()
 
     def resize(self, width, height):
         self.call("Emulation.setDeviceMetricsOverride",
@@ -99,12 +34,6 @@ class Phone:
         self.touch()
         self.wait_frames(3)
 
-    def press(self, label):
-        self.wait_for(f"""(button => button && (button.click(), true))(
-          [...document.querySelectorAll("button")]
-            .findLast(it => (it.ariaLabel ?? it.textContent) == "{label}"))""")
-        self.wait_frames(3)
-
     def scale(self):
         return self.ask("visualViewport.scale")
 
@@ -117,9 +46,6 @@ class Phone:
     def middle(self, selector):
         return self.ask(f"""(box => [box.x + box.width / 2, box.y + box.height / 2])(
           document.querySelector("{selector}").getBoundingClientRect())""")
-
-    def supplies(self):
-        return self.ask('[...document.querySelectorAll(".left b")].map(it => +it.textContent)')
 
     def out_of_view(self):
         return self.ask("""[".scoreboard", ".tools", ".breathe", ".ledger"].filter(panel => {
@@ -219,30 +145,14 @@ def a_dialog_scrolls(phone):
     assert phone.ask('document.querySelector("dialog").scrollTop') > 100
 
 
-class QuietHandler(SimpleHTTPRequestHandler):
-    def log_message(self, *_):
-        pass
-
-
 def main():
-    chromium = os.environ.get("CHROME_PATH") or os.environ.get("CHROME") or shutil.which("chromium")
-    if not chromium:
-        Path(os.environ["SKIP_FILE"]).write_text("there's no Chromium")
-        return
-
-    handler = partial(QuietHandler, directory=os.environ["SITE"])
-    server = ThreadingHTTPServer(("127.0.0.1", 0), handler)
-    threading.Thread(target=server.serve_forever, daemon=True).start()
-    with tempfile.TemporaryDirectory(ignore_cleanup_errors=True) as profile:
-        phone = Phone(chromium, profile, f"http://127.0.0.1:{server.server_port}/")
-        try:
-            zooms_that_begin_anywhere(phone)
-            pinches_of_every_pace(phone)
-            a_zoom_that_outlasts_a_reload(phone)
-            one_finger_still_plays(phone)
-            a_dialog_scrolls(phone)
-        finally:
-            phone.close()
+    with chromium.command() as command, Phone(command) as phone:
+        phone.open_pool()
+        zooms_that_begin_anywhere(phone)
+        pinches_of_every_pace(phone)
+        a_zoom_that_outlasts_a_reload(phone)
+        one_finger_still_plays(phone)
+        a_dialog_scrolls(phone)
 
 
 if __name__ == "__main__":
