@@ -1,7 +1,9 @@
 // Playing by keyboard.
-import test_tabs { becomes_true, wait }
-import ./helpers/playing { confirm_start_over, leave_and_come_back, open_pool, start_over_button }
-import ./helpers/reading { advice, points, scoreboard }
+import test_tabs { BrowserTab, becomes_true, wait }
+import ./helpers/playing {
+  choose, confirm_start_over, leave_and_come_back, open_pool, start_over_button,
+}
+import ./helpers/reading { advice, is_asking, points, scoreboard, supplies }
 
 with test_tabs
 
@@ -19,20 +21,68 @@ test "the game can be won by keyboard, and started over" {
   expect advice(tab).starts_with("Hold in the shallows")
 }
 
+fn hold_key(tab: BrowserTab, key: Str, repeats: Int) {
+  tab.key_down(key)
+  for _ in 0..repeats { tab.key_repeat(key) }
+  tab.key_up(key)
+}
+
+test "holding F makes just one ring, and holding B goes on blowing" {
+  set_time_limit(300s)
+  tab = open_pool()
+  choose(tab, 1)
+  hold_key(tab, "f", 5)
+  expect supplies(tab) == ["100 breath", "2 flicks left"]
+  hold_key(tab, "b", 12)
+  expect supplies(tab) == ["0 breath", "2 flicks left"]
+}
+
+// ## What the aim outlasts
+
+fn aim_gently(tab: BrowserTab) {
+  for key in ["s", "s", "s"] { tab.press(key) }
+}
+
+// This shows how strong the aim is, since a gentle ring tires at once.
+fn advice_on_next_ring(tab: BrowserTab) -> Text {
+  for key in ["b", "f"] { tab.press(key) }
+  wait(1s)
+  advice(tab)
+}
+
 test "the keyboard can flick a gentle ring, which tires at once" {
   set_time_limit(300s)
   tab = open_pool()
-  for key in ["s", "s", "s", "b", "f"] { tab.press(key) }
-  wait(1s)
-  expect advice(tab).starts_with("It's tiring!")
+  aim_gently(tab)
+  expect advice_on_next_ring(tab).starts_with("It's tiring!")
 }
 
 test "the keyboard's aim outlasts a hidden page" {
   set_time_limit(300s)
   tab = open_pool()
-  for key in ["s", "s", "s"] { tab.press(key) }
+  aim_gently(tab)
   leave_and_come_back(tab)
-  for key in ["b", "f"] { tab.press(key) }
-  wait(1s)
-  expect advice(tab).starts_with("It's tiring!")
+  expect advice_on_next_ring(tab).starts_with("It's tiring!")
+}
+
+test "a trial has an aim of its own, and the open pool's outlasts it" {
+  set_time_limit(300s)
+  tab = open_pool()
+  aim_gently(tab)
+  choose(tab, 1)
+  expect advice_on_next_ring(tab) == "The ring has the air. Follow it down…"
+  for label in ["Finish", "Open pool"] { tab.click(label) }
+  expect advice_on_next_ring(tab).starts_with("It's tiring!")
+}
+
+test "a trial's aim outlasts the help, but not Start over" {
+  set_time_limit(300s)
+  tab = open_pool()
+  choose(tab, 1)
+  aim_gently(tab)
+  for label in ["How to play", "Dive in"] { tab.click(label) }
+  expect advice_on_next_ring(tab).starts_with("It's tiring!")
+  tab.click(start_over_button())
+  expect not is_asking(tab)
+  expect advice_on_next_ring(tab).starts_with("The ring has the air.")
 }

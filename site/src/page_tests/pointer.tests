@@ -1,7 +1,8 @@
 // Which presses on the pool count, and what ends them.
 import test_tabs { BrowserTab, css, wait }
-import ./helpers/playing { flick_down, leave_and_come_back, open_pool, point }
-import ./helpers/reading { advice, air }
+import ./helpers/playing { choose, flick_down, leave_and_come_back, open_pool, point }
+import ./helpers/reading { advice, air, expect_fresh_first_trial, result }
+import ./helpers/screens { small_screen }
 
 with test_tabs
 
@@ -61,6 +62,22 @@ test "a long touch goes on blowing when the browser asks for its menu" {
   wait(500ms)
   tab.fire_event(css("canvas"), "contextmenu")
   expect is_blowing(tab)
+}
+
+test "a drag that's let go after Finish makes no ring, in that attempt or the next" {
+  set_time_limit(300s)
+  tab = open_pool()
+  choose(tab, 1)
+  (from, to) = (small_screen.pixel(0, 2.5), small_screen.pixel(0, 4.5))
+  tab.finger_down(css("canvas"), from.x, from.y)
+  tab.finger_move(css("canvas"), to.x, to.y)
+  tab.click("Finish")
+  tab.finger_up()
+  expect result(tab) == ["0 scored in 0 flicks", "No best yet"]
+
+  tab.click("Try again")
+  wait(1s)
+  expect_fresh_first_trial(tab)
 }
 
 // ## Leaving the page

@@ -1,6 +1,6 @@
 // Start over, and its question.
 import test_tabs { becomes_true, css }
-import ./helpers/playing { confirm_start_over, open_pool, start_over_button }
+import ./helpers/playing { choose, confirm_start_over, deliver, open_pool, start_over_button }
 import ./helpers/reading { advice, air, is_asking, points, scoreboard }
 
 with test_tabs
@@ -55,4 +55,19 @@ test "the game's keys do nothing while Start over asks, even after a click besid
   blown_since = air(tab, :blown)
   tab.press("b")
   expect air(tab, :blown) >= blown_since + 8 and points(tab) > 0
+}
+
+test "the question says what will be lost, in the open pool and in a trial" {
+  set_time_limit(600s)
+  tab = open_pool()
+  expect becomes_true(10s, () => points(tab) > 0)
+  tab.click(start_over_button())
+  expect tab.is_visible("Your score and all of the air will be lost.")
+  tab.click("Keep playing")
+
+  choose(tab, 1)
+  deliver(tab, 1)
+  expect points(tab) > 0
+  tab.click(start_over_button())
+  expect tab.is_visible("This trial will begin again, and its score won't be recorded.")
 }

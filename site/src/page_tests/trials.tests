@@ -18,6 +18,22 @@ fn stars(tab: BrowserTab) -> Text? { tab.attribute(css("#result .stars"), "aria-
 
 fn offers(tab: BrowserTab) -> List<Text> { tab.texts(css(".result button")) }
 
+test "the list gives each trial's goal, flicks and current, and a result says what earns stars" {
+  set_time_limit(300s)
+  tab = open_pool()
+  tab.click("Trials")
+  expect tab.texts(css(".trials .best + small")) == [
+    "Goal 40, 3 flicks",
+    "Goal 50, 4 flicks",
+    "Goal 60, 4 flicks, a current",
+    "Goal 70, 4 flicks",
+    "Goal 80, 5 flicks, a current",
+  ]
+
+  for label in ["Trial 1", "Finish"] { tab.click(label) }
+  expect tab.texts(css("#result small")) == ["40 earns one star, 90 two and 100 three."]
+}
+
 test "trial 1 starts with a full breath and three flicks, and is the same a minute later" {
   set_time_limit(600s)
   tab = open_pool()
