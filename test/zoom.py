@@ -137,6 +137,20 @@ def one_finger_still_plays(phone):
     phone.touch()
 
 
+def a_hold_counts_as_a_tap(phone):
+    for label in ["Finish", "Try again"]:
+        phone.press(label)
+    phone.zoom_in()
+    phone.touch((195, 420))
+    phone.wait_frames(60)
+    assert phone.supplies() == [100, 3], "a hold blew while zoomed in"
+    phone.touch()
+    phone.wait_frames(3)
+    breath, flicks = phone.supplies()
+    assert 84 <= breath <= 92 and flicks == 3, f"a hold's lift left {breath} and {flicks}"
+    phone.slide(WIDE, NARROW)
+
+
 def a_dialog_scrolls(phone):
     phone.resize(844, 390)
     phone.press("How to play")
@@ -152,6 +166,7 @@ def main():
         pinches_of_every_pace(phone)
         a_zoom_that_outlasts_a_reload(phone)
         one_finger_still_plays(phone)
+        a_hold_counts_as_a_tap(phone)
         a_dialog_scrolls(phone)
 
 
