@@ -3,7 +3,7 @@ import test_tabs { BrowserTab, becomes_true, wait }
 import ./helpers/playing {
   choose, confirm_start_over, leave_and_come_back, open_pool, start_over_button,
 }
-import ./helpers/reading { advice, is_asking, points, scoreboard, supplies }
+import ./helpers/reading { advice, air, is_asking, points, result, scoreboard, stars, supplies }
 
 with test_tabs
 
@@ -35,6 +35,36 @@ test "holding F makes just one ring, and holding B goes on blowing" {
   expect supplies(tab) == ["100 breath", "2 flicks left"]
   hold_key(tab, "b", 12)
   expect supplies(tab) == ["0 breath", "2 flicks left"]
+}
+
+// The pauses are a person's, who is slow to react.
+test "README.md's example wins trial 1" {
+  set_time_limit(600s)
+  tab = open_pool()
+  for key in ["tab", "enter", "enter", "up", "up"] { tab.press(key) }
+  tab.key_down("b")
+  wait(500ms)
+  while air(tab, :breath) > 0 {
+    tab.key_repeat("b")
+    wait(40ms)
+  }
+
+  tab.key_up("b")
+  wait(600ms)
+  tab.press("f")
+  for _ in 0..2 {
+    for _ in 0..4 {
+      wait(250ms)
+      tab.press("down")
+    }
+
+    expect becomes_true(2s, () => advice(tab).starts_with("It's tiring!"))
+    wait(400ms)
+    tab.press("f")
+  }
+
+  expect becomes_true(5s, () => result(tab) == ["100 scored in 3 flicks", "A new best!"])
+  expect stars(tab) == "3 of 3 stars"
 }
 
 // ## What the aim outlasts

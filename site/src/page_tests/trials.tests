@@ -8,13 +8,11 @@ import ./helpers/playing {
 }
 import ./helpers/reading {
   advice, air, count_of_air, expect_fresh_first_trial, is_asking, open_trials, points, result,
-  supplies,
+  stars, supplies,
 }
 import ./helpers/screens { laptop, phone }
 
 with test_tabs
-
-fn stars(tab: BrowserTab) -> Text? { tab.attribute(css("#result .stars"), "aria-label") }
 
 fn offers(tab: BrowserTab) -> List<Text> { tab.texts(css(".result button")) }
 

@@ -14,6 +14,8 @@ pub fn is_asking(tab: BrowserTab) -> Bool { tab.is_visible("Keep playing") }
 
 pub fn result(tab: BrowserTab) -> List<Text> { tab.texts(css("#result p")) }
 
+pub fn stars(tab: BrowserTab) -> Text? { tab.attribute(css("#result .stars"), "aria-label") }
+
 // The buttons that can be pressed in the list of trials.
 pub fn open_trials(tab: BrowserTab) -> List<Text> { tab.texts(css(".trials button:enabled")) }
 
